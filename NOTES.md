@@ -11,3 +11,6 @@
 4. A damaged table is refused, and no bytes can crash the loader.
 5. A lookup reads three cells, and never allocates or crashes, even for a word that I didn't supply.
 6. A million words build in seconds, and take no more than four bits each.
+
+## Other rules
+- If several words have conflicting patterns, the error names the first entry that contradicts an earlier one.

@@ -21,11 +21,15 @@ pub data Entry { word: Str, pattern: Pattern }
 // A table records its seed in 32 bits.
 pub type SeedCount = Int where 1 <= it <= 1 << 32
 
-pub type BuildError = out_of_seeds(SeedCount)
+// A word that was given two different patterns, in the order that they came.
+pub data Conflict { word: Text, first: Pattern, second: Pattern }
+
+pub type BuildError = conflict(Conflict) | out_of_seeds(SeedCount)
 
 BuildError is Shown {
   fn text(self) -> Text {
     match self {
+      :conflict(c) => "\"{c.word}\" was given both pattern {c.first} and pattern {c.second}"
       :out_of_seeds(tried) => "no table was found with max_seeds = {tried}"
     }
   }
@@ -35,10 +39,16 @@ pub type Table { seed: u32, section_size: SectionSize, cells: Cells }
   where cells.count == 3 * section_size
 
 // Returns a table that gives each entry's word its pattern. It tries up to `max_seeds` seeds, and
-// most seeds work.
+// most seeds work. An entry may be repeated, and the order of the entries makes no difference.
 pub fn build(entries: [Entry], max_seeds: SeedCount = 64) -> Table fails BuildError {
-  for seed in 0..max_seeds {
-    if try_seed(entries, u32(seed)) is some(built) { return built }
+  // A word that comes twice always stalls peeling, so there's no need to look for one until then.
+  if try_seed(entries, 0) is some(built) { return built }
+  distinct = without_repeats(entries)
+
+  // If repeats spoiled the first seed, it gets another try without them.
+  first_seed = if distinct.size < entries.size { 0 } else { 1 }
+  for seed in first_seed..max_seeds {
+    if try_seed(distinct, u32(seed)) is some(built) { return built }
   }
 
   fail :out_of_seeds(max_seeds)
@@ -52,6 +62,21 @@ pub fn Table.lookup(self, word: Str) -> Pattern {
   claim never panics
 
   answer(edge_of(word, @seed), @section_size, @cells)
+}
+
+// Returns the first entry for each word, or fails at the first entry that contradicts one.
+fn without_repeats(entries: [Entry]) -> List<Entry> fails BuildError {
+  var patterns = Map<Str, Pattern>(), distinct = List<Entry>()
+  for entry in entries {
+    first = patterns.get_or_insert(entry.word, entry.pattern)
+    if first != entry.pattern {
+      fail :conflict(Conflict { word: entry.word, first, second: entry.pattern })
+    }
+
+    if patterns.size > distinct.size { distinct.push(entry) }
+  }
+
+  distinct
 }
 
 // Returns none if peeling stalls.

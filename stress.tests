@@ -62,3 +62,43 @@ test "a stall is followed by a fresh seed, until they run out" {
   expect build(entries, max_seeds: needed - 1) fails :out_of_seeds(_)
   expect build(entries, max_seeds: 1) fails :out_of_seeds(1)
 }
+
+test "a word with two patterns is an error that names it" {
+  words = numbered_words(100)
+  entries = tagged(words) + [Entry { word: "word42", pattern: 5 }]
+  conflict = Conflict { word: "word42", first: 2, second: 5 }
+  expect build(entries, max_seeds: each(1, 64)) fails :conflict(Conflict {
+    word: "word42",
+    first: 2,
+    second: 5,
+  })
+
+  expect "{BuildError.conflict(conflict)}" == `"word42" was given both pattern 2 and pattern 5`
+}
+
+// With so few words, most generated lists repeat one.
+type Word = record | present | object
+
+test "a build fails exactly when two entries disagree" (tags: List<(Word, Bool)>) {
+  entries =
+    tags.map(((word, is_verb)) => Entry { word: word.name, pattern: if is_verb { 1 } else { 0 } })
+  if entries.any(a => entries.any(b => a.word == b.word and a.pattern != b.pattern)) {
+    expect build(entries) fails :conflict(_)
+  } else {
+    expect_every_pattern(build(entries), entries)
+  }
+}
+
+test "repeats and order make no difference to the table" {
+  words = numbered_words(each(1, 2, 50, 500))
+  entries = tagged(words)
+  toy = build(entries)
+  expect build(entries.reversed()) == toy
+  expect build(entries + entries) == toy
+  expect build(entries + List.filled(1000, entries[0])) == toy
+}
+
+test "repeats don't use up a seed" {
+  entry = Entry { word: "again", pattern: 3 }
+  expect build([entry, entry], max_seeds: 1).lookup("again") == 3
+}
