@@ -18,6 +18,12 @@ pub fn Cells.zeros(count: Size) -> Cells {
   Cells { count, bytes: List.filled(packed_size(count), u8(0)) }
 }
 
+pub fn Cells.from_bytes(count: Size, bytes: [u8]) -> Cells {
+  require bytes.size == packed_size(count)
+
+  Cells { count, bytes }
+}
+
 pub fn Cells.get(self, at: Size) -> Cell {
   require at < @count
 

@@ -8,6 +8,8 @@
 
 pub module
 
+part saving
+
 import ./cells { Cells }
 import ./edges { SectionSize, answer, edge_of }
 import ./peel

@@ -1,0 +1,65 @@
+// The saved form of a table. Its numbers are little-endian.
+//
+//   4 bytes   "STRS"
+//   1 byte    the format's version, which is 1
+//   4 bytes   the seed
+//   8 bytes   how many cells each of the three sections has
+//   the cells, packed as cells.stet describes
+//   4 bytes   the CRC-32 of everything before it
+
+part of stress
+
+import crc
+
+import ./cells { packed_size }
+
+const magic = "STRS"
+const version = 1
+const version_at = 4
+const seed_at = 5
+const section_size_at = 9
+const header_size = 17
+const checksum_size = 4
+
+pub type LoadError = not_a_table | unknown_version(u8) | wrong_size | bad_checksum
+
+LoadError is Shown {
+  fn text(self) -> Text {
+    match self {
+      :not_a_table => "this isn't a stress table"
+      :unknown_version(found) => "the stress table has version {found}, and only {version} is known"
+      :wrong_size => "the stress table is damaged: its size doesn't match its header"
+      :bad_checksum => "the stress table is damaged: its checksum doesn't match"
+    }
+  }
+}
+
+// Returns bytes that `load` turns back into this table, on any machine.
+pub fn Table.save(self) -> List<u8> {
+  var saved = List<u8>()
+  saved.extend(magic)
+  saved.push(version)
+  saved.put_le32(@seed)
+  saved.put_le64(u64(@section_size))
+  saved.extend(@cells.bytes)
+  saved.put_le32(crc.crc32(0, saved))
+  saved
+}
+
+// Reads what `save` wrote, and refuses it if it's damaged. The checksum is for accidents, and
+// doesn't stop someone from changing a table on purpose.
+pub fn load(saved: [u8]) -> Table fails LoadError {
+  claim never panics
+
+  if not saved.starts_with(magic) { fail :not_a_table }
+  if saved.size < header_size + checksum_size { fail :wrong_size }
+  if saved[version_at] != version { fail :unknown_version(saved[version_at]) }
+
+  section_size = SectionSize.of(saved.load_le64(section_size_at)) else fail :wrong_size
+  checksum_at = header_size + packed_size(3 * section_size)
+  if saved.size != checksum_at + checksum_size { fail :wrong_size }
+  if saved.load_le32(checksum_at) != crc.crc32(0, saved[..checksum_at]) { fail :bad_checksum }
+
+  cells = Cells.from_bytes(3 * section_size, saved[header_size..checksum_at])
+  Table { seed: saved.load_le32(seed_at), section_size, cells }
+}

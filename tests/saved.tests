@@ -1,0 +1,74 @@
+import crc
+
+import ../stress { Entry, Pattern, build, load }
+import ../vocabulary { expect_every_pattern, numbered_words, tagged }
+
+fn saved_sample() -> List<u8> {
+  words = numbered_words(40)
+  build(tagged(words)).save()
+}
+
+// Returns a table with a correct checksum, whatever its other fields say.
+fn forged(version: u8, seed: u32, section_size: u64, cells: [u8]) -> List<u8> {
+  body = concat(["STRS", [version], seed.le_bytes(), section_size.le_bytes(), cells])
+  concat([body, crc.crc32(0, body).le_bytes()])
+}
+
+test "any vocabulary gets its patterns back after saving and loading" (
+  patterns: Map<Text, Pattern>,
+) {
+  var entries = List<Entry>()
+  for word, pattern in patterns { entries.push(Entry { word, pattern }) }
+  expect_every_pattern(load(build(entries).save()), entries)
+}
+
+test "every small size survives saving and loading, in four bits a word and 36 bytes" {
+  for count in 0..300 {
+    words = numbered_words(count)
+    entries = tagged(words)
+    saved = build(entries).save()
+    expect saved.size <= count / 2 + 36
+    expect_every_pattern(load(saved), entries)
+  }
+}
+
+test "each field is read and written where the format says" (seed: u32, cells: [u8; 10]) {
+  saved = forged(1, seed, 8, cells)
+  expect load(saved).save() == saved
+}
+
+test "a table with any bit flipped is refused" {
+  var saved = saved_sample()
+  for at in 0..saved.size {
+    for bit in 0..8 {
+      saved[at] ^= u8(1) << bit
+      expect load(saved) fails _
+      saved[at] ^= u8(1) << bit
+    }
+  }
+
+  expect load(saved).lookup("word7") == 7
+}
+
+test "a table that's cut short or has bytes added is refused" {
+  saved = saved_sample()
+  for size in 0..4 { expect load(saved[..size]) fails :not_a_table }
+  for size in 4..saved.size { expect load(saved[..size]) fails :wrong_size }
+  expect load(saved + [0]) fails :wrong_size
+  expect load(saved + saved) fails :wrong_size
+}
+
+test "a table whose end was erased, as by an unfinished write to flash, is refused" {
+  var saved = saved_sample()
+  saved[each(17..saved.size - 1)..].fill(each(0x00, 0xff))
+  expect load(saved) fails :bad_checksum
+}
+
+test "a header that lies is refused, even with a correct checksum" {
+  cells = [u8(0); 10]
+  lie: u64 = each(0, 7, 9, 1 << 32, 1 << 54, (1 << 54) + 1, (u64(1) << 63) + 8, u64.max_value())
+  expect load(forged(1, 0, lie, cells)) fails :wrong_size
+  expect load(forged(1, 0, 0, [0])) fails :wrong_size
+  expect load(forged(2, 0, 8, cells)) fails :unknown_version(2)
+  expect load("a list of words, and not a table") fails :not_a_table
+}
