@@ -1,0 +1,15 @@
+#!/bin/sh
+# A million made-up words build in seconds, take at most four bits each, and all get their patterns
+# back after saving and loading.
+set -e
+
+mkdir -p tmp
+stet build bench/main.stet -o tmp/million
+report=$(tmp/million 1000000)
+echo "$report"
+
+figure() { echo "$report" | sed -n "s/^$1: \([0-9]*\).*/\1/p"; }
+[ "$(figure 'words')" -eq 1000000 ]
+[ "$(figure 'wrong answers')" -eq 0 ]
+[ "$(figure 'bytes')" -le 500000 ]
+[ "$(figure 'build')" -lt 10000 ]
