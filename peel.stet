@@ -7,6 +7,9 @@
 import ./cells { Cells }
 import ./edges { Edge, SectionSize, answer, cells_of, wanted_answer }
 
+// How many places ahead in the queue a cell is fetched from memory.
+const lookahead = 16
+
 // An edge, and the cell that no edge peeled after it touches.
 type Peeled { edge: Edge, cell: Size }
 
@@ -42,12 +45,20 @@ fn Graph.of(edges: [Edge], section_size: SectionSize) -> Graph? {
 
 // Removes as many edges as it can, and returns them in that order.
 fn Graph.peel(edit self) -> List<Peeled> {
-  var order = List<Peeled>(), queue = List<Size>(), next = 0
+  var order = List<Peeled>()
+  order.reserve(@degrees.size)
+
+  // A cell joins the queue when its degree is 1, which happens at most once. That's hard to
+  // predict, so each cell is written just past the end, and the end only moves if the cell belongs
+  // there.
+  var queue: List<Size> = List.filled(@degrees.size + 1, 0), end = 0, next = 0
   for cell, degree in @degrees {
-    if degree == 1 { queue.push(cell) }
+    queue[end] = cell
+    end += Int(degree == 1)
   }
 
-  while next < queue.size {
+  while next < end {
+    if next + lookahead < end { @xors.prefetch(queue[next + lookahead]) }
     cell = queue[next]
     next += 1
     if @degrees[cell] == 0 { continue }  // Its edge has been peeled from another cell.
@@ -58,7 +69,8 @@ fn Graph.peel(edit self) -> List<Peeled> {
     for touched in [a, b, c] {
       @xors[touched] ^= edge
       @degrees[touched] -= 1
-      if @degrees[touched] == 1 { queue.push(touched) }
+      queue[end] = touched
+      end += Int(@degrees[touched] == 1)
     }
   }
 
