@@ -43,6 +43,39 @@ pub type Table { seed: u32, section_size: SectionSize, cells: Cells }
 // Returns a table that gives each entry's word its pattern. It tries up to `max_seeds` seeds, and
 // most seeds work. An entry may be repeated, and the order of the entries makes no difference.
 pub fn build(entries: [Entry], max_seeds: SeedCount = 64) -> Table fails BuildError {
+  claim if succeeds {
+    every entry in entries { result.lookup(entry.word) == entry.pattern }
+  }
+
+  // A contradiction is never settled silently in favor of one side.
+  claim if any a in entries {
+    any b in entries { a.word == b.word and a.pattern != b.pattern }
+  } {
+    fails
+  }
+
+  built = search(entries, max_seeds)
+
+  // A table can't be mended once it's in a toy, so each one is tried on all of its words first.
+  if not entries.all(entry => built.lookup(entry.word) == entry.pattern) {
+    panic("a bug in construction gave a word the wrong pattern")
+  }
+
+  built
+}
+
+// Returns the pattern that `word` was given when the table was built.
+//
+// Careful: any other word gets an arbitrary pattern, which looks just like a real answer.
+pub fn Table.lookup(self, word: Str) -> Pattern {
+  claim never allocates
+  claim never panics
+
+  answer(edge_of(word, @seed), @section_size, @cells)
+}
+
+// Returns the table for the first seed that works.
+fn search(entries: [Entry], max_seeds: SeedCount) -> Table fails BuildError {
   // A word that comes twice always stalls peeling, so there's no need to look for one until then.
   if try_seed(entries, 0) is some(built) { return built }
   distinct = without_repeats(entries)
@@ -54,16 +87,6 @@ pub fn build(entries: [Entry], max_seeds: SeedCount = 64) -> Table fails BuildEr
   }
 
   fail :out_of_seeds(max_seeds)
-}
-
-// Returns the pattern that `word` was given when the table was built.
-//
-// Careful: any other word gets an arbitrary pattern, which looks just like a real answer.
-pub fn Table.lookup(self, word: Str) -> Pattern {
-  claim never allocates
-  claim never panics
-
-  answer(edge_of(word, @seed), @section_size, @cells)
 }
 
 // Returns the first entry for each word, or fails at the first entry that contradicts one.
