@@ -1,3 +1,4 @@
+import codec
 import crc
 
 import ../stress { Entry, Pattern, build, load }
@@ -71,4 +72,13 @@ test "a header that lies is refused, even with a correct checksum" {
   expect load(forged(1, 0, 0, [0])) fails :wrong_size
   expect load(forged(2, 0, 8, cells)) fails :unknown_version(2)
   expect load("a list of words, and not a table") fails :not_a_table
+}
+
+// Toys keep their tables for years, so a change to the hash or the layout has to fail this test.
+test "a table that version 1 saved still gives its answers" {
+  header = "5354525301010000000e00000000000000"
+  cells = "0060209071000000000050000000100000"
+  toy = load(codec.from_hex("{header}{cells}febc82fa") else panic("that isn't hex"))
+  words = "bear rabbit giraffe elephant banana kangaroo rhinoceros armadillo".words()
+  expect words.map(word => Int(toy.lookup(word))) == [0, 1, 2, 3, 4, 5, 6, 7]
 }
