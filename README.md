@@ -1,2 +1,54 @@
 # stress
-Gives a talking toy the stress pattern of every word it knows, in about four bits a word, without storing the words.
+Gives a talking toy the stress pattern of every word it knows, in about 3.7 bits a word, without storing the words.
+
+Add the package to your project with `stet add PATH/TO/THIS/FOLDER toy/stress`, and then:
+
+    import toy/stress { Entry }
+
+    fn main() {
+      // At the factory. A pattern is a number from 0 to 7, and you choose what each one means.
+      entries = [Entry { word: "rabbit", pattern: 1 }, Entry { word: "banana", pattern: 4 }]
+      saved = stress.build(entries).save()
+
+      // In the toy. Only ask about words that were supplied: any other gets an arbitrary pattern.
+      toy = stress.load(saved)
+      Console.print("{toy.lookup("banana")}")  // This prints 4.
+    }
+
+**An unknown word gets an arbitrary pattern, and not an error.** The table has no words to compare it with, so the answer looks just like a real one. Words are matched byte for byte, so "Banana" is unknown here. Settle case and Unicode form before you build, and in the same way before you look up.
+
+| Call | What it does |
+|-|-|
+| `build(entries, max_seeds = 64)` | Makes a `Table`. It fails with `:conflict` if a word has two different patterns, and with `:out_of_seeds` if no seed works. Repeating an entry, or reordering them, gives the same table. |
+| `Table.lookup(word)` | Returns the word's pattern, from one hash and three cell reads. |
+| `Table.save()` | Returns the table as bytes, which are the same on every machine. saving.stet describes them. |
+| `load(saved)` | Copies a table out of those bytes. It fails with `:not_a_table`, `:unknown_version`, `:wrong_size` or `:bad_checksum`. |
+
+The demo is a toy that hums the words that you give it:
+
+    stet build demo/main.stet -o tmp/demo
+    tmp/demo banana kangaroo
+
+## How it works
+Each word hashes to three cells of three bits, whose XOR is its pattern (edges.stet). `build` peels the hypergraph that the words make, and fills the cells in reverse order (peel.stet). If peeling stalls, it tries the next seed. There are 1.23 cells for each word, and 32 more for the sake of tiny vocabularies. At every size that was measured, the first seed worked over 80% of the time.
+
+A million made-up words build in about 0.1 s, or 0.3 s if any is repeated, and save as 461,285 bytes. A lookup takes about 25 ns. To time your own machine:
+
+    stet build bench/main.stet -o tmp/bench
+    tmp/bench 1000000
+
+The hash (XXH64) and the checksum (CRC-32) aren't cryptographic. Words that were crafted to collide could use up the seeds, and someone who edits a table can correct its checksum.
+
+## What's proved
+- A table that's saved and loaded again is the same table, and gives the same answers.
+- `load` refuses a saved table that has any one byte changed, is cut short, or has bytes added to its end.
+- No bytes can crash `load`, and no word can crash `lookup`, short of running out of memory. The compiler also checks that `lookup` never allocates.
+
+## What's checked on every build
+Every supplied word gets its own pattern back, so a word with two patterns never ends up in a table. `build` looks up every entry before it returns, and would panic sooner than return a wrong table. It's proved that no table skips that check.
+
+## What's only tested
+- That construction finds a right table, so the check passes. Peeling is compared with a plain version, and a million words go through building, saving and loading.
+- That a conflict, or running out of seeds, gives its own error.
+- The size and the speed, and that repeats and order make no difference.
+- That damage to several bytes is refused. About one in four billion randomly damaged tables would pass the checksum.
