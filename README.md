@@ -42,6 +42,7 @@ The hash (XXH64) and the checksum (CRC-32) aren't cryptographic. Words that were
 ## What's proved
 - A table that's saved and loaded again is the same table, and gives the same answers.
 - `load` refuses a saved table that has any one byte changed, is cut short, or has bytes added to its end.
+- A lookup reads exactly three cells.
 - No bytes can crash `load`, and no word can crash `lookup`, short of running out of memory. The compiler also checks that `lookup` never allocates.
 
 ## What's checked on every build

@@ -68,6 +68,7 @@ pub fn build(entries: [Entry], max_seeds: SeedCount = 64) -> Table fails BuildEr
 //
 // Careful: any other word gets an arbitrary pattern, which looks just like a real answer.
 pub fn Table.lookup(self, word: Str) -> Pattern {
+  claim Cells.get.calls.size == 3
   claim never allocates
   claim never panics
 
