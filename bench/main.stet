@@ -1,53 +1,93 @@
-// Builds, saves and loads a table of made-up words, checks every answer, and prints the times.
-// Its argument is the number of words, which is a million by default.
+// Builds, saves and loads tables of made-up words, asks for every word in a shuffled order, and
+// prints the times. Each round has a fresh vocabulary, which is built once as it is and once as a
+// merged list in which one word in twenty comes again.
 import random
 import stress { Entry }
 
-const consonants = "bdfghjklmnprstvz"
-const vowels = "aeio"
-
-// Spells a number with one syllable for each digit in base 64, so no two numbers share a word.
-fn made_up_word(number: Size) -> Text {
-  var word = "", left = number
-  loop {
-    word.add("{Char(consonants[left % 16])}{Char(vowels[left / 16 % 4])}")
-    left /= 64
-    if left == 0 { return word }
-  }
+// The time spent on each call, over all the rounds.
+type Times {
+  build: Duration = 0s,
+  save: Duration = 0s,
+  load: Duration = 0s,
+  lookups: Duration = 0s,
 }
 
-fn timed<T: Owned, E>(name: Str, work: fn() -> T fails E) -> T fails E {
+type Tally { times: Times = Times {}, wrong_answers: Int = 0 }
+
+// Returns `count` different words of 3 to 14 letters.
+fn made_up_words(count: Size, edit rng: random.Rng) -> List<Text> {
+  var words = Set<Text>()
+  while words.size < count {
+    var word = ""
+    for _ in 0..3 + rng.below(12) { word.push(u8('a' + rng.below(26))) }
+    words.add(word)
+  }
+
+  words.keys()
+}
+
+fn timed<T: Owned, E>(edit total: Duration, work: fn() -> T fails E) -> T fails E {
   start = Clock.monotonic()
   outcome = work()
-  Console.print("{name}: {(Clock.monotonic() - start).ms()} ms")
+  total += Clock.monotonic() - start
   outcome
 }
 
+// Takes one list from the factory to the toy, and returns the saved table.
+fn Tally.run(edit self, entries: [Entry], questions: [Entry]) -> List<u8> {
+  built = timed(edit @times.build, () => stress.build(entries))
+  saved = timed(edit @times.save, () => built.save())
+  toy = timed(edit @times.load, () => stress.load(saved))
+  @wrong_answers += timed(
+    edit @times.lookups,
+    () => questions.count(question => toy.lookup(question.word) != question.pattern),
+  )
+
+  saved
+}
+
+fn Times.print(self, name: Str, rounds: Int) {
+  for (call, total) in [
+    ("build", @build),
+    ("save", @save),
+    ("load", @load),
+    ("lookups", @lookups),
+    ("total", @build + @save + @load + @lookups),
+  ] {
+    Console.print("{name} {call}: {(total.float_seconds() * 1e6 / F64(rounds)).to_fixed(2)} us")
+  }
+}
+
 fn main() -> u8 {
-  count = (Env.args().first() else "1000000").to_int() else 0
-  if count < 1 {
-    Log.line("usage: bench [NUMBER_OF_WORDS]")
+  count = (Env.args().get(0) else "1000000").to_int() else 0
+  rounds = (Env.args().get(1) else "10").to_int() else 0
+  if count < 1 or rounds < 1 {
+    Log.line("usage: bench [WORDS [ROUNDS]]")
     return 2
   }
 
-  // Each word also gets a random ending, since words of one length would flatter the hash.
-  var rng = random.new(1)
-  words = List.filled_by(count, n => "{made_up_word(n)}{"ulu".repeat(3).first_bytes(rng.below(9))}")
-  entries = words.map(word => Entry { word, pattern: u8(rng.below(8)) })
+  var rng = random.new(1), distinct = Tally {}, merged = Tally {}, bytes = 0, mismatches = 0
+  for _ in 0..rounds {
+    words = made_up_words(count, edit rng)
+    var entries = words.map(word => Entry { word, pattern: u8(rng.below(8)) })
+    var questions = copy entries
+    rng.shuffle(edit questions)
+    saved = distinct.run(entries, questions)
 
-  built = timed("build", () => stress.build(entries))
-  saved = timed("save", () => built.save())
-  toy = timed("load", () => stress.load(saved))
-  wrong = timed(
-    "look up every word",
-    () => entries.count(entry => toy.lookup(entry.word) != entry.pattern),
-  )
-  repeated = entries + [entries[0]]
-  rebuilt = timed("build with a repeated word", () => stress.build(repeated))
+    entries.extend(questions[..count / 20])
+    rng.shuffle(edit entries)
+    rng.shuffle(edit questions)
+    mismatches += Int(merged.run(entries, questions) != saved)
+    bytes = max(bytes, saved.size)
+  }
 
+  wrong_answers = distinct.wrong_answers + merged.wrong_answers
+  distinct.times.print("distinct", rounds)
+  merged.times.print("merged", rounds)
   Console.print("words: {count}")
-  Console.print("wrong answers: {wrong}")
-  Console.print("bytes: {saved.size}")
-  Console.print("bits a word: {(8.0 * F64(saved.size) / F64(count)).to_fixed(2)}")
-  if wrong == 0 and rebuilt.save() == saved { 0 } else { 1 }
+  Console.print("wrong answers: {wrong_answers}")
+  Console.print("tables that repeats changed: {mismatches}")
+  Console.print("bytes: {bytes}")
+  Console.print("bits a word: {(8.0 * F64(bytes) / F64(count)).to_fixed(2)}")
+  if wrong_answers == 0 and mismatches == 0 { 0 } else { 1 }
 }
