@@ -28,7 +28,7 @@ pub fn Cells.get(self, at: Size) -> Cell {
   require at < @count
 
   bit = 3 * at
-  u8((@bytes.load_le16(bit / 8) >> (bit % 8)) & 7)
+  u8((@bytes.load_le16(bit >> 3) >> (bit & 7)) & 7)
 }
 
 // XORs a cell with `change`.

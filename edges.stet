@@ -8,9 +8,9 @@
 must not panic
 
 import splitmix
-import xxh
 
 import ./cells { Cell, Cells }
+import ./hashing { Hasher }
 
 // This is the most that keeps a count of cells within Size.
 pub type SectionSize = Int where 1 <= it <= 1 << 54
@@ -19,8 +19,8 @@ pub type SectionSize = Int where 1 <= it <= 1 << 54
 // With both in one number, construction never has to look back at the words.
 pub type Edge = u64
 
-pub fn edge_of(word: Str, seed: u32, wanted: Cell = 0) -> Edge {
-  (xxh.xxh64(word, seed) & ~u64(7)) | wanted
+pub inline fn edge_of(word: Str, hasher: Hasher, wanted: Cell = 0) -> Edge {
+  (hasher.hash(word) & ~u64(7)) | wanted
 }
 
 pub fn wanted_answer(edge: Edge) -> Cell { u8(edge & 7) }

@@ -4,19 +4,23 @@ test "an edge has one cell in each section" (edge: Edge, size: SectionSize) {
 }
 
 test "an edge carries its answer, which doesn't move it" (word: Text, seed: u32, wanted: Cell) {
-  edge = edge_of(word, seed, wanted)
+  edge = edge_of(word, Hasher(:quick, seed), wanted)
   expect wanted_answer(edge) == wanted
-  expect cells_of(edge, 1 << 54) == cells_of(edge_of(word, seed), 1 << 54)
+  expect cells_of(edge, 1 << 54) == cells_of(edge_of(word, Hasher(:quick, seed)), 1 << 54)
 }
 
 test "a fresh seed moves a word" {
-  expect cells_of(edge_of("banana", 0), 1000) != cells_of(edge_of("banana", 1), 1000)
+  places = [0, 1].map(seed => cells_of(edge_of("banana", Hasher(:quick, u32(seed))), 1000))
+  expect places[0] != places[1]
 }
 
 // If one cell could be guessed from the others, peeling would stall far more often.
 test "similar words reach every combination of cells about equally" {
   var counts = Map<(Size, Size, Size), Int>()
-  for n in 0..64_000 { counts.increment(cells_of(edge_of("word{n}", 0), 4)) }
+  for n in 0..64_000 {
+    counts.increment(cells_of(edge_of("word{n}", Hasher(:quick, 0)), 4))
+  }
+
   expect counts.size == 64
   expect counts.all((_, count) => 850 < count < 1150)
 }

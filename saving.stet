@@ -1,7 +1,7 @@
 // The saved form of a table. Its numbers are little-endian.
 //
 //   4 bytes   "STRS"
-//   1 byte    the format's version, which is 1
+//   1 byte    the format's version, which is 2, or 1 if every word was hashed with XXH64
 //   4 bytes   the seed
 //   8 bytes   how many cells each of the three sections has
 //   the cells, packed as cells.stet describes
@@ -12,9 +12,10 @@ part of stress
 import crc
 
 import ./cells { packed_size }
+import ./hashing { Method }
 
 const magic = "STRS"
-const version = 1
+const newest_version = 2
 const version_at = 4
 const seed_at = 5
 const section_size_at = 9
@@ -27,7 +28,8 @@ LoadError is Shown {
   fn text(self) -> Text {
     match self {
       :not_a_table => "this isn't a stress table"
-      :unknown_version(found) => "the stress table has version {found}, and only {version} is known"
+      :unknown_version(found) =>
+        "the stress table has version {found}, and only 1 to {newest_version} are known"
       :wrong_size => "the stress table is damaged: its size doesn't match its header"
       :bad_checksum => "the stress table is damaged: its checksum doesn't match"
     }
@@ -38,8 +40,8 @@ LoadError is Shown {
 pub fn Table.save(self) -> List<u8> {
   var saved = List<u8>()
   saved.extend(magic)
-  saved.push(version)
-  saved.put_le32(@seed)
+  saved.push(if @hasher.method is :xxh64 { 1 } else { 2 })
+  saved.put_le32(@hasher.seed)
   saved.put_le64(u64(@section_size))
   saved.extend(@cells.bytes)
   saved.put_le32(crc.crc32(0, saved))
@@ -53,7 +55,8 @@ pub fn load(saved: [u8]) -> Table fails LoadError {
 
   if not saved.starts_with(magic) { fail :not_a_table }
   if saved.size < header_size + checksum_size { fail :wrong_size }
-  if saved[version_at] != version { fail :unknown_version(saved[version_at]) }
+  version = saved[version_at]
+  if not 1 <= version <= newest_version { fail :unknown_version(version) }
 
   section_size = SectionSize.of(saved.load_le64(section_size_at)) else fail :wrong_size
   checksum_at = header_size + packed_size(3 * section_size)
@@ -61,5 +64,6 @@ pub fn load(saved: [u8]) -> Table fails LoadError {
   if saved.load_le32(checksum_at) != crc.crc32(0, saved[..checksum_at]) { fail :bad_checksum }
 
   cells = Cells.from_bytes(3 * section_size, saved[header_size..checksum_at])
-  Table { seed: saved.load_le32(seed_at), section_size, cells }
+  method: Method = if version == 1 { :xxh64 } else { :quick }
+  Table { hasher: Hasher(method, saved.load_le32(seed_at)), section_size, cells }
 }

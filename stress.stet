@@ -12,6 +12,7 @@ part saving
 
 import ./cells { Cells }
 import ./edges { SectionSize, answer, edge_of }
+import ./hashing { Hasher }
 import ./peel
 
 // One of eight stress patterns. What each number means is up to you.
@@ -37,7 +38,7 @@ BuildError is Shown {
   }
 }
 
-pub type Table { seed: u32, section_size: SectionSize, cells: Cells }
+pub type Table { hasher: Hasher, section_size: SectionSize, cells: Cells }
   where cells.count == 3 * section_size
 
 // Returns a table that gives each entry's word its pattern. It tries up to `max_seeds` seeds, and
@@ -72,7 +73,7 @@ pub fn Table.lookup(self, word: Str) -> Pattern {
   claim never allocates
   claim never panics
 
-  answer(edge_of(word, @seed), @section_size, @cells)
+  answer(edge_of(word, @hasher), @section_size, @cells)
 }
 
 // Returns the table for the first seed that works.
@@ -108,8 +109,9 @@ fn without_repeats(entries: [Entry]) -> List<Entry> fails BuildError {
 // Returns none if peeling stalls.
 fn try_seed(entries: [Entry], seed: u32) -> Table? {
   section_size = section_size_for(entries.size)
-  edges = entries.map(entry => edge_of(entry.word, seed, entry.pattern))
-  Table { seed, section_size, cells: try peel.solve(edges, section_size) }
+  hasher = Hasher(:quick, seed)
+  edges = entries.map(entry => edge_of(entry.word, hasher, entry.pattern))
+  Table { hasher, section_size, cells: try peel.solve(edges, section_size) }
 }
 
 // A large hypergraph almost always peels if it has over 1.222 cells for each edge. A small one is

@@ -54,11 +54,11 @@ test "a stall is followed by a fresh seed, until they run out" {
   words = unlucky_words()
   entries = tagged(words)
   toy = build(entries)
-  expect toy.seed >= 2
+  expect toy.hasher.seed >= 2
   expect_every_pattern(toy, entries)
 
-  needed = Int(toy.seed) + 1
-  expect build(entries, max_seeds: needed).seed == toy.seed
+  needed = Int(toy.hasher.seed) + 1
+  expect build(entries, max_seeds: needed).hasher.seed == toy.hasher.seed
   expect build(entries, max_seeds: needed - 1) fails :out_of_seeds(_)
   expect build(entries, max_seeds: 1) fails :out_of_seeds(1)
 }

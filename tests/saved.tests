@@ -34,7 +34,7 @@ test "every small size survives saving and loading, in four bits a word and 36 b
 }
 
 test "each field is read and written where the format says" (seed: u32, cells: [u8; 10]) {
-  saved = forged(1, seed, 8, cells)
+  saved = forged(each(1, 2), seed, 8, cells)
   expect load(saved).save() == saved
 }
 
@@ -68,9 +68,10 @@ test "a table whose end was erased, as by an unfinished write to flash, is refus
 test "a header that lies is refused, even with a correct checksum" {
   cells = [u8(0); 10]
   lie: u64 = each(0, 7, 9, 1 << 32, 1 << 54, (1 << 54) + 1, (u64(1) << 63) + 8, u64.max_value())
-  expect load(forged(1, 0, lie, cells)) fails :wrong_size
-  expect load(forged(1, 0, 0, [0])) fails :wrong_size
-  expect load(forged(2, 0, 8, cells)) fails :unknown_version(2)
+  expect load(forged(each(1, 2), 0, lie, cells)) fails :wrong_size
+  expect load(forged(each(1, 2), 0, 0, [0])) fails :wrong_size
+  expect load(forged(0, 0, 8, cells)) fails :unknown_version(0)
+  expect load(forged(3, 0, 8, cells)) fails :unknown_version(3)
   expect load("a list of words, and not a table") fails :not_a_table
 }
 
