@@ -1,21 +1,53 @@
-// A row of three-bit cells, packed with no gaps. Cell n is bits 3n to 3n + 2, counting from the
-// lowest bit of the first byte.
+// Three-bit cells, packed with no gaps. Cell n is bits 3n to 3n + 2, counting from the lowest bit
+// of the first byte. So each three bytes are a row of eight cells, and a cell's place in its row is
+// called its lane.
 
 must not panic
 
 pub type Cell = u8 where it < 8
 
+pub const lane_count = 8
+
+pub type Lane = Int where 0 <= it < lane_count
+
 pub type Cells { pub readonly count: Size, pub readonly bytes: List<u8> }
   where bytes.size == packed_size(count)
 
 // Returns how many bytes hold `count` cells. That includes a spare one, so that even the last cell
-// can be read with a single 16-bit load.
+// or row can be read with a single load.
 pub fn packed_size(count: Size) -> Size { (3 * count + 7) / 8 + 1 }
 
-pub fn Cells.zeros(count: Size) -> Cells {
-  claim result.count == count
+// Packs the low three bits of each value.
+pub fn Cells.of(values: [u8]) -> Cells {
+  claim result.count == values.size
 
-  Cells { count, bytes: List.filled(packed_size(count), u8(0)) }
+  var bytes = List.filled(packed_size(values.size), u8(0))
+  for row in 0..values.size.ceil_div(8) {
+    // Eight cells fill three bytes. Each line closes the gaps between pairs of what's there.
+    var bits = values[8 * row..].load_le64_padded() & 0x0707_0707_0707_0707
+    bits = (bits | (bits >> 5)) & 0x003f_003f_003f_003f
+    bits = (bits | (bits >> 10)) & 0x0000_0fff_0000_0fff
+    bits = bits | (bits >> 20)
+    for k in 0..min(3, bytes.size - 3 * row) { bytes[3 * row + k] = u8.wrap(bits >> (8 * k)) }
+  }
+
+  Cells { count: values.size, bytes }
+}
+
+// Packs a column of values for each lane.
+pub simd fn Cells.of_lanes(row_count: Size, columns: [List<u8>]) -> Cells {
+  require row_count <= 1 << 50, columns.size == lane_count
+  require every column in columns { column.size == row_count }
+  claim result.count == lane_count * row_count
+
+  var rows = List.filled(row_count, u32(0)), bytes = List.filled(3 * row_count + 1, u8(0))
+  for lane, column in columns {
+    for row, value in column { rows[row] |= u32(value & 7) << (3 * lane) }
+  }
+
+  // Each store also clears the next row's first byte, which is then overwritten.
+  for row, bits in rows { bytes.store_le32(3 * row, bits) }
+  Cells { count: lane_count * row_count, bytes }
 }
 
 pub fn Cells.from_bytes(count: Size, bytes: [u8]) -> Cells {
@@ -31,11 +63,9 @@ pub fn Cells.get(self, at: Size) -> Cell {
   u8((@bytes.load_le16(bit >> 3) >> (bit & 7)) & 7)
 }
 
-// XORs a cell with `change`.
-pub fn Cells.flip(edit self, at: Size, change: Cell) {
-  require at < @count
-  claim @count == old @count
+// Returns a row's cells in the low 24 bits, with lane 0 lowest. The top 8 bits mean nothing.
+pub fn Cells.row(self, row: Size) -> u32 {
+  require lane_count * (row + 1) <= @count
 
-  bit = 3 * at
-  @bytes.store_le16(bit / 8, @bytes.load_le16(bit / 8) ^ (u16(change) << (bit % 8)))
+  @bytes.load_le32(3 * row)
 }

@@ -1,28 +1,26 @@
 test "the layout, worked by hand" {
-  var cells = Cells.zeros(3)
-  cells.flip(0, 0b101)
-  cells.flip(1, 0b010)
-  cells.flip(2, 0b111)  // This one crosses into the second byte.
-  expect cells.bytes == [0b11_010_101, 0b1, 0]
+  // The last cell crosses into the second byte.
+  expect Cells.of([0b101, 0b010, 0b111]).bytes == [0b11_010_101, 0b1, 0]
 }
 
-test "packed cells agree with a plain list" (last: u8, flips: List<(u8, Cell)>) {
-  count = Int(last) + 1
-  var cells = Cells.zeros(count), plain = List.filled(count, u8(0))
-  for (place, change) in flips {
-    cells.flip(place % count, change)
-    plain[place % count] ^= change
-  }
-
-  for at in 0..count { expect cells.get(at) == plain[at] }
+test "packed cells agree with a plain list" (plain: List<u8>) {
+  cells = Cells.of(plain)
+  for at, value in plain { expect cells.get(at) == value % 8 }
 }
 
 test "a full cell leaves its neighbors alone, wherever it falls in a byte" {
   count = each(1..18)
   full = each(0..count)
-  var cells = Cells.zeros(count)
-  cells.flip(full, 7)
+  cells = Cells.of(List.filled_by(count, at => if at == full { u8(7) } else { 0 }))
   for at in 0..count {
     expect cells.get(at) == if at == full { 7 } else { 0 }
+  }
+}
+
+test "packing by lanes is the same as packing row by row" (rows: List<[u8; 8]>) {
+  cells = Cells.of_lanes(rows.size, List.filled_by(8, lane => rows.map(row => row[lane])))
+  expect cells == Cells.of(rows.flat_map(row => copy row[..]))
+  for at, row in rows {
+    for lane, value in row { expect (cells.row(at) >> (3 * lane)) % 8 == value % 8 }
   }
 }

@@ -1,6 +1,5 @@
-// Maps a word to its three cells. The table is cut into three equal sections, and a word has one
-// cell in each, so its cells are never the same one. As a hypergraph, the cells are the vertices
-// and each word is an edge.
+// Maps a word to its three cells, which are never the same one. As a hypergraph, the cells are the
+// vertices and each word is an edge.
 //
 // Saved tables depend on all of this arithmetic, so a change here needs a new version of the
 // format.
@@ -9,15 +8,39 @@ must not panic
 
 import splitmix
 
-import ./cells { Cell, Cells }
+import ./cells { Cell, Cells, Lane, lane_count }
 import ./hashing { Hasher }
 
 // This is the most that keeps a count of cells within Size.
 pub type SectionSize = Int where 1 <= it <= 1 << 54
 
+pub type Starts = Int where 1 <= it < 1 << 32
+pub type Window = Int where 1 <= it <= 1 << 16
+
+// The shape of a table whose cells are in rows of eight. A word stays in one lane, so each lane is
+// a hypergraph of its own, and one shift serves all three of a lookup's reads.
+//
+// A word's first cell is in one of the first `starts` rows, its second is in the `window` rows
+// after that, and its third is in the next `window` rows. So the ends of a lane have fewer edges,
+// and peeling eats its way in from there. That takes fewer cells than sections do, if a lane is
+// long. A window is a power of two, or some of its rows are never chosen.
+pub data Lanes { starts: Starts, window: Window }
+
+// With `sections`, the table is cut into three equal parts, and a word has one cell in each.
+pub type Layout = sections(SectionSize) | lanes(Lanes)
+
 // The top 61 bits of a word's hash, and then the three bits of the answer that's wanted for it.
 // With both in one number, construction never has to look back at the words.
 pub type Edge = u64
+
+pub fn Lanes.row_count(self) -> Size { @starts + 2 * @window }
+
+pub fn Layout.cell_count(self) -> Size {
+  match self {
+    :sections(section_size) => 3 * section_size
+    :lanes(lanes) => lane_count * lanes.row_count()
+  }
+}
 
 pub inline fn edge_of(word: Str, hasher: Hasher, wanted: Cell = 0) -> Edge {
   (hasher.hash(word) & ~u64(7)) | wanted
@@ -25,7 +48,19 @@ pub inline fn edge_of(word: Str, hasher: Hasher, wanted: Cell = 0) -> Edge {
 
 pub fn wanted_answer(edge: Edge) -> Cell { u8(edge & 7) }
 
-// Returns the positions of an edge's cells, which don't depend on the answer that's wanted.
+pub fn lane_of(edge: Edge) -> Lane { Int((edge >> 3) & 7) }
+
+// Returns the rows of an edge's cells, which don't depend on the answer that's wanted.
+pub inline fn rows_of(edge: Edge, lanes: Lanes) -> (Size, Size, Size) {
+  first = scale(edge & ~u64(7), lanes.starts)
+  (
+    first,
+    first + 1 + (Int(edge >> 6) & (lanes.window - 1)),
+    first + 1 + lanes.window + (Int(edge >> 22) & (lanes.window - 1)),
+  )
+}
+
+// Returns an edge's cell in each section. They don't depend on the answer that's wanted either.
 pub inline fn cells_of(edge: Edge, section_size: SectionSize) -> (Size, Size, Size) {
   // Each multiplication brings other bits of the hash to the top, which is what `scale` looks at.
   first = edge & ~u64(7)
@@ -39,16 +74,25 @@ pub inline fn cells_of(edge: Edge, section_size: SectionSize) -> (Size, Size, Si
 }
 
 // Returns the XOR of an edge's three cells.
-pub inline fn answer(edge: Edge, section_size: SectionSize, cells: Cells) -> Cell {
-  require cells.count == 3 * section_size
+pub inline fn answer(edge: Edge, layout: Layout, cells: Cells) -> Cell {
+  require cells.count == layout.cell_count()
 
-  (a, b, c) = cells_of(edge, section_size)
-  cells.get(a) ^ cells.get(b) ^ cells.get(c)
+  match layout {
+    :lanes(lanes) => {
+      (a, b, c) = rows_of(edge, lanes)
+      u8(((cells.row(a) ^ cells.row(b) ^ cells.row(c)) >> (3 * lane_of(edge))) & 7)
+    }
+
+    :sections(section_size) => {
+      (a, b, c) = cells_of(edge, section_size)
+      cells.get(a) ^ cells.get(b) ^ cells.get(c)
+    }
+  }
 }
 
-// Spreads hashes evenly over a section, without a division.
-fn scale(hash: u64, section_size: SectionSize) -> Size {
-  claim result < section_size
+// Spreads hashes evenly over `0..count`, without a division.
+fn scale(hash: u64, count: SectionSize) -> Size {
+  claim result < count
 
-  Int(hash.mul_high(u64(section_size)))
+  Int(hash.mul_high(u64(count)))
 }

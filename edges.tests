@@ -24,3 +24,20 @@ test "similar words reach every combination of cells about equally" {
   expect counts.size == 64
   expect counts.all((_, count) => 850 < count < 1150)
 }
+
+test "an edge has three different rows, whatever its answer" (edge: Edge, lanes: Lanes) {
+  (a, b, c) = rows_of(edge, lanes)
+  expect 0 <= a < b <= a + lanes.window < c <= a + 2 * lanes.window < lanes.row_count()
+  expect rows_of(edge ^ 7, lanes) == (a, b, c) and lane_of(edge ^ 7) == lane_of(edge)
+}
+
+test "similar words reach every combination of a lane and rows about equally" {
+  var counts = Map<(Lane, (Size, Size, Size)), Int>()
+  for n in 0..64_000 {
+    edge = edge_of("word{n}", Hasher(:quick, 0))
+    counts.increment((lane_of(edge), rows_of(edge, Lanes { starts: 2, window: 2 })))
+  }
+
+  expect counts.size == 64
+  expect counts.all((_, count) => 850 < count < 1150)
+}

@@ -4,84 +4,113 @@
 // right. So the edge is set aside, or peeled, which may leave other cells with only one edge. If
 // every edge comes off like this, filling their cells in the reverse order satisfies them all.
 
-import ./cells { Cells }
-import ./edges { Edge, SectionSize, answer, cells_of, wanted_answer }
+import ./cells { Cell }
 
-// How many places ahead in the queue a cell is fetched from memory.
-const lookahead = 16
+// How one of an edge's three cells sees that edge. From the top, it has:
+//
+//   22 bits   the step from this cell to the edge's next one, which may be negative
+//   22 bits   the step from there to the remaining one
+//    4 bits   the answer that's wanted
+//   16 bits   the number 1
+//
+// A cell keeps only the sum of its links, which is meant to wrap. The lowest bits of that count its
+// edges, and once the count is 1, the sum is the link.
+type Link = Int
 
-// An edge, and the cell that no edge peeled after it touches.
-type Peeled { edge: Edge, cell: Size }
+const first_step_at = 42
+const second_step_at = 20
+const wanted_at = 16
+const count_mask = (1 << wanted_at) - 1
 
-// The edges that haven't been peeled. For each cell, it has just the number of edges that touch it
-// and their XOR, since once that number is 1, the XOR is the edge.
-type Graph { section_size: SectionSize, degrees: List<u8>, xors: List<Edge> }
-  where degrees.size == 3 * section_size and xors.size == 3 * section_size
+// An edge's cells have to be closer together than this.
+const reach = 1 << 21
 
-// Returns none if peeling stalls, as it always does if two edges have the same three cells.
-pub fn solve(edges: [Edge], section_size: SectionSize) -> Cells? {
-  claim if result is some(cells) { cells.count == 3 * section_size }
+// The answer and the count, which are the same in all three of an edge's links.
+inline fn tail_of(link: Link) -> Int { link & ((1 << second_step_at) - 1) }
 
-  var graph = try Graph.of(edges, section_size)
-  order = graph.peel()
-  if order.size < edges.size { return none }
-  fill(order, section_size)
+inline fn link_of(first_step: Int, second_step: Int, tail: Int) -> Link {
+  (first_step <<% first_step_at) +% (second_step <<% second_step_at) +% tail
 }
 
-// Returns none if more than 255 edges touch a cell. The average is under 3, so in practice that
-// takes repeated edges, which would stall anyway. One byte a cell keeps the degrees in the cache.
-fn Graph.of(edges: [Edge], section_size: SectionSize) -> Graph? {
-  var degrees = List.filled(3 * section_size, u8(0)), xors = List.filled(3 * section_size, u64(0))
-  for edge in edges {
-    (a, b, c) = cells_of(edge, section_size)
-    for cell in [a, b, c] {
-      degrees[cell] = try degrees[cell].checked_add(1)
-      xors[cell] ^= edge
-    }
-  }
-
-  Graph { section_size, degrees, xors }
+inline fn steps_of(link: Link) -> (Int, Int) {
+  // A negative second step has borrowed from the first, so the first is rounded to the nearest.
+  first = (link +% (1 << (first_step_at - 1))) >> first_step_at
+  (first, (link <<% (64 - first_step_at)) >> (64 - first_step_at + second_step_at))
 }
 
-// Removes as many edges as it can, and returns them in that order.
-fn Graph.peel(edit self) -> List<Peeled> {
-  var order = List<Peeled>()
-  order.reserve(@degrees.size)
+// The edges that haven't been peeled, as a sum of links for each cell.
+pub type Graph { sums: List<Link> }
 
-  // A cell joins the queue when its degree is 1, which happens at most once. That's hard to
-  // predict, so each cell is written just past the end, and the end only moves if the cell belongs
-  // there.
-  var queue: List<Size> = List.filled(@degrees.size + 1, 0), end = 0, next = 0
-  for cell, degree in @degrees {
-    queue[end] = cell
-    end += Int(degree == 1)
+pub fn Graph.new(cell_count: Size) -> Graph { Graph { sums: List.filled(cell_count, 0) } }
+
+// Adds an edge if `times` is 1, and takes one away again if it's -1.
+pub inline fn Graph.add(edit self, cells: (Size, Size, Size), wanted: Cell, times: Int = 1) {
+  require cells.0 < cells.1 < cells.2 < cells.0 + reach
+
+  (a, b, c) = cells
+  tail = (Int(wanted) << wanted_at) + 1
+  @sums[a] = @sums[a] +% times *% link_of(b - a, c - b, tail)
+  @sums[b] = @sums[b] +% times *% link_of(c - b, a - c, tail)
+  @sums[c] = @sums[c] +% times *% link_of(a - c, b - a, tail)
+}
+
+// Returns a value for each cell, or none if peeling stalls, as it always does if two edges have the
+// same three cells. `edge_count` is the number of edges that were added and not taken away.
+pub fn Graph.solve(take self, edge_count: Size) -> List<u8>? {
+  var sums = take @sums
+  order = try peel(edit sums, edge_count)
+  fill(sums, order)
+}
+
+// Returns the cells in the order that they came to have one edge. Each is left with the link of the
+// edge that was peeled from it, or with 0 if that edge was peeled from another of its cells first.
+simd fn peel(edit sums: [Link], edge_count: Size) -> List<u32>? {
+  // A cell joins the queue when its count is 1, which happens at most once. That's hard to predict,
+  // so each cell is written just past the end, and the end only moves if the cell belongs there.
+  var queue = List.filled(sums.size + 1, u32(0)), end = 0, links = 0
+  for cell, sum in sums {
+    queue[end] = u32(cell)
+    end += Int((sum & count_mask) == 1)
+    links += sum & count_mask
   }
 
+  // A count has overflowed. The average is under 3, so that takes words that were crafted for it.
+  if links != 3 * edge_count { return none }
+
+  var next = 0, peeled = 0
   while next < end {
-    if next + lookahead < end { @xors.prefetch(queue[next + lookahead]) }
-    cell = queue[next]
-    next += 1
-    if @degrees[cell] == 0 { continue }  // Its edge has been peeled from another cell.
-
-    edge = @xors[cell]
-    order.push(Peeled { edge, cell })
-    (a, b, c) = cells_of(edge, @section_size)
-    for touched in [a, b, c] {
-      @xors[touched] ^= edge
-      @degrees[touched] -= 1
-      queue[end] = touched
-      end += Int(@degrees[touched] == 1)
+    // If the link is 0, so are its steps, and all of this changes nothing. That saves a branch.
+    a = Int(queue[next])
+    link = sums[a]
+    (a_to_b, b_to_c) = steps_of(link)
+    c_to_a = -(a_to_b + b_to_c)
+    for (cell, gone) in [
+      (a + a_to_b, link_of(b_to_c, c_to_a, tail_of(link))),
+      (a - c_to_a, link_of(c_to_a, a_to_b, tail_of(link))),
+    ] {
+      left = sums[cell] -% gone
+      sums[cell] = left
+      queue[end] = u32(cell)
+      end += Int((left & count_mask) == 1)
     }
+
+    peeled += link & 1
+    next += 1
   }
 
-  order
+  if peeled < edge_count { return none }
+  queue.truncate(end)
+  queue
 }
 
-fn fill(order: [Peeled], section_size: SectionSize) -> Cells {
-  var cells = Cells.zeros(3 * section_size)
-  for peeled in reverse order {
-    cells.flip(peeled.cell, answer(peeled.edge, section_size, cells) ^ wanted_answer(peeled.edge))
+simd fn fill(sums: [Link], order: [u32]) -> List<u8> {
+  var values = List.filled(sums.size, u8(0))
+  for a in reverse order {
+    link = sums[a]
+    (a_to_b, b_to_c) = steps_of(link)
+    b = a + a_to_b
+    values[a] = values[b] ^ values[b + b_to_c] ^ u8((link >> wanted_at) & 7)
   }
 
-  cells
+  values
 }

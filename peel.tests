@@ -1,5 +1,13 @@
 import splitmix
 
+import ./edges { Edge, SectionSize, cells_of, wanted_answer }
+
+fn solve(edges: [Edge], section_size: SectionSize) -> List<u8>? {
+  var graph = Graph(3 * section_size)
+  for edge in edges { graph.add(cells_of(edge, section_size), wanted_answer(edge)) }
+  graph.solve(edges.size)
+}
+
 // The plain version of peeling searches all the edges for one that has a cell to itself.
 fn can_be_peeled(edges: [Edge], section_size: SectionSize) -> Bool {
   var left = edges.map(edge => cells_of(edge, section_size))
@@ -27,7 +35,7 @@ fn solves_like_plain_version(edges: [Edge], section_size: SectionSize) -> Bool {
   cells = solved else return false
   for edge in edges {
     (a, b, c) = cells_of(edge, section_size)
-    expect u64(cells.get(a) ^ cells.get(b) ^ cells.get(c)) == edge % 8
+    expect u64(cells[a] ^ cells[b] ^ cells[c]) == edge % 8
   }
 
   true
@@ -51,6 +59,6 @@ test "an edge of all zeros isn't mistaken for no edge" {
 }
 
 test "a repeated edge stalls, even past what a cell's degree can count" {
-  repeats = each(2, 3, 255, 256, 257, 513)
+  repeats = each(2, 3, 255, 256, 257, 513, 65_535, 65_536, 65_537)
   expect solve(List.filled(repeats, u64(0x1234_5678_9abc_def5)), 1000) is none
 }

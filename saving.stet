@@ -1,24 +1,29 @@
 // The saved form of a table. Its numbers are little-endian.
 //
 //   4 bytes   "STRS"
-//   1 byte    the format's version, which is 2, or 1 if every word was hashed with XXH64
+//   1 byte    the format's version
 //   4 bytes   the seed
-//   8 bytes   how many cells each of the three sections has
+//   8 bytes   the layout's sizes
 //   the cells, packed as cells.stet describes
 //   4 bytes   the CRC-32 of everything before it
+//
+// Versions 1 and 2 have sections, and the layout's bytes are the number of cells in each. Version 1
+// hashes every word with XXH64, and is no longer built. Version 3 has lanes, and the layout's bytes
+// are 4 for the number of starts and 4 for the window.
 
 part of stress
 
 import crc
 
 import ./cells { packed_size }
+import ./edges { Lanes, SectionSize, Starts, Window }
 import ./hashing { Method }
 
 const magic = "STRS"
-const newest_version = 2
+const newest_version = 3
 const version_at = 4
 const seed_at = 5
-const section_size_at = 9
+const layout_at = 9
 const header_size = 17
 const checksum_size = 4
 
@@ -40,9 +45,16 @@ LoadError is Shown {
 pub fn Table.save(self) -> List<u8> {
   var saved = List<u8>()
   saved.extend(magic)
-  saved.push(if @hasher.method is :xxh64 { 1 } else { 2 })
+  saved.push(if @hasher.method is :xxh64 { 1 } else if @layout is :sections(_) { 2 } else { 3 })
   saved.put_le32(@hasher.seed)
-  saved.put_le64(u64(@section_size))
+  match @layout {
+    :sections(section_size) => saved.put_le64(u64(section_size))
+    :lanes(lanes) => {
+      saved.put_le32(u32(lanes.starts))
+      saved.put_le32(u32(lanes.window))
+    }
+  }
+
   saved.extend(@cells.bytes)
   saved.put_le32(crc.crc32(0, saved))
   saved
@@ -58,12 +70,24 @@ pub fn load(saved: [u8]) -> Table fails LoadError {
   version = saved[version_at]
   if not 1 <= version <= newest_version { fail :unknown_version(version) }
 
-  section_size = SectionSize.of(saved.load_le64(section_size_at)) else fail :wrong_size
-  checksum_at = header_size + packed_size(3 * section_size)
+  layout = layout_in(saved, version) else fail :wrong_size
+  checksum_at = header_size + packed_size(layout.cell_count())
   if saved.size != checksum_at + checksum_size { fail :wrong_size }
   if saved.load_le32(checksum_at) != crc.crc32(0, saved[..checksum_at]) { fail :bad_checksum }
 
-  cells = Cells.from_bytes(3 * section_size, saved[header_size..checksum_at])
+  cells = Cells.from_bytes(layout.cell_count(), saved[header_size..checksum_at])
   method: Method = if version == 1 { :xxh64 } else { :quick }
-  Table { hasher: Hasher(method, saved.load_le32(seed_at)), section_size, cells }
+  Table { hasher: Hasher(method, saved.load_le32(seed_at)), layout, cells }
+}
+
+// Returns none if a size is out of range.
+fn layout_in(saved: [u8], version: u8) -> Layout? {
+  require saved.size >= header_size
+
+  if version < 3 {
+    return :sections(try SectionSize.of(saved.load_le64(layout_at)))
+  }
+
+  starts = try Starts.of(saved.load_le32(layout_at))
+  :lanes(Lanes { starts, window: try Window.of(saved.load_le32(layout_at + 4)) })
 }

@@ -11,9 +11,9 @@ pub module
 part saving
 
 import ./cells { Cells }
-import ./edges { SectionSize, answer, edge_of }
+import ./construction
+import ./edges { Layout, answer, edge_of }
 import ./hashing { Hasher }
-import ./peel
 
 // One of eight stress patterns. What each number means is up to you.
 pub type Pattern = u8 where it < 8
@@ -38,8 +38,8 @@ BuildError is Shown {
   }
 }
 
-pub type Table { hasher: Hasher, section_size: SectionSize, cells: Cells }
-  where cells.count == 3 * section_size
+pub type Table { hasher: Hasher, layout: Layout, cells: Cells }
+  where cells.count == layout.cell_count(), hasher.method is :quick or layout is :sections(_)
 
 // Returns a table that gives each entry's word its pattern. It tries up to `max_seeds` seeds, and
 // most seeds work. An entry may be repeated, and the order of the entries makes no difference.
@@ -69,11 +69,11 @@ pub fn build(entries: [Entry], max_seeds: SeedCount = 64) -> Table fails BuildEr
 //
 // Careful: any other word gets an arbitrary pattern, which looks just like a real answer.
 pub fn Table.lookup(self, word: Str) -> Pattern {
-  claim Cells.get.calls.size == 3
+  claim Cells.get.calls.size + Cells.row.calls.size == 3
   claim never allocates
   claim never panics
 
-  answer(edge_of(word, @hasher), @section_size, @cells)
+  answer(edge_of(word, @hasher), @layout, @cells)
 }
 
 // Returns the table for the first seed that works.
@@ -108,14 +108,8 @@ fn without_repeats(entries: [Entry]) -> List<Entry> fails BuildError {
 
 // Returns none if peeling stalls.
 fn try_seed(entries: [Entry], seed: u32) -> Table? {
-  section_size = section_size_for(entries.size)
   hasher = Hasher(:quick, seed)
+  layout = construction.layout_for(entries.size)
   edges = entries.map(entry => edge_of(entry.word, hasher, entry.pattern))
-  Table { hasher, section_size, cells: try peel.solve(edges, section_size) }
-}
-
-// A large hypergraph almost always peels if it has over 1.222 cells for each edge. A small one is
-// more at the mercy of chance, so it gets some slack.
-fn section_size_for(word_count: Size) -> SectionSize {
-  ((123 * word_count).ceil_div(100) + 32).ceil_div(3)
+  Table { hasher, layout, cells: try construction.solve(edges, layout) }
 }

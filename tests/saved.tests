@@ -10,8 +10,8 @@ fn saved_sample() -> List<u8> {
 }
 
 // Returns a table with a correct checksum, whatever its other fields say.
-fn forged(version: u8, seed: u32, section_size: u64, cells: [u8]) -> List<u8> {
-  body = concat(["STRS", [version], seed.le_bytes(), section_size.le_bytes(), cells])
+fn forged(version: u8, seed: u32, layout: u64, cells: [u8]) -> List<u8> {
+  body = concat(["STRS", [version], seed.le_bytes(), layout.le_bytes(), cells])
   concat([body, crc.crc32(0, body).le_bytes()])
 }
 
@@ -71,8 +71,26 @@ test "a header that lies is refused, even with a correct checksum" {
   expect load(forged(each(1, 2), 0, lie, cells)) fails :wrong_size
   expect load(forged(each(1, 2), 0, 0, [0])) fails :wrong_size
   expect load(forged(0, 0, 8, cells)) fails :unknown_version(0)
-  expect load(forged(3, 0, 8, cells)) fails :unknown_version(3)
+  expect load(forged(4, 0, 8, cells)) fails :unknown_version(4)
   expect load("a list of words, and not a table") fails :not_a_table
+}
+
+test "a header for lanes is read as the format says, and refused if it lies" (seed: u32) {
+  cells = [u8(5); 3 * (4 + 2 * 2) + 1]
+  saved = forged(3, seed, 4 + (2 << 32), cells)
+  expect load(saved).save() == saved
+
+  // The first two have the right number of rows.
+  for (starts, window) in [
+    (0, 4),
+    (8, 0),
+    (3, 2),
+    (4, 3),
+    (4, 65_537),
+    (0xffff_ffff, 0xffff_ffff),
+  ] {
+    expect load(forged(3, seed, u64(starts) | (u64(window) << 32), cells)) fails :wrong_size
+  }
 }
 
 // Toys keep their tables for years, so a change to the hash or the layout has to fail this test.
