@@ -1,10 +1,10 @@
 // Chooses a layout for some edges, and finds its cells.
 
-import parallel
-
-import ./cells { Cells, lane_count }
-import ./edges { Edge, Lanes, Layout, cells_of, lane_of, rows_of, wanted_answer }
+import ./buckets { Buckets }
+import ./cells { Cells, Lane, lane_count }
+import ./edges { Edge, Lanes, Layout, SectionSize, cells_of, rows_of }
 import ./peel { Graph }
+import ./repeats { Clash, Finder }
 
 // From here up, lanes take fewer cells than sections.
 const fewest_for_lanes = 400_000
@@ -28,21 +28,27 @@ pub fn lanes_for(edge_count: Size) -> Lanes {
   Lanes { starts: max(rows - 2 * window, 1), window }
 }
 
-// Returns cells that give each edge its answer, or none if peeling stalls.
-pub fn solve(edges: [Edge], layout: Layout) -> Cells? {
+// Returns every copy of an edge but one, in a list for each lane.
+pub fn repeats_in(buckets: Buckets) -> List<List<Edge>> fails Clash {
+  buckets.map_lanes(lane => {
+    var finder = Finder()
+    buckets.each_in(lane, parts => finder.search(parts))
+    finder.repeats
+  })
+}
+
+// Returns cells that give each edge its answer, or none if peeling stalls. `repeats` has each
+// lane's extra copies of edges.
+pub fn solve(buckets: Buckets, repeats: [List<Edge>], layout: Layout) -> Cells? {
   claim if result is some(cells) { cells.count == layout.cell_count() }
 
   match layout {
-    :sections(section_size) => {
-      var graph = Graph(3 * section_size)
-      for edge in edges { graph.add(cells_of(edge, section_size), wanted_answer(edge)) }
-      Cells.of(try graph.solve(edges.size))
-    }
-
+    :sections(section_size) => Cells.of(try solve_sections(buckets, repeats, section_size))
     :lanes(lanes) => {
-      var by_lane = List.filled(lane_count, List<Edge>()), columns = List<List<u8>>()
-      for edge in edges { by_lane[lane_of(edge)].push(edge) }
-      for column in take parallel.map(by_lane, in_lane => solve_lane(in_lane, lanes)) {
+      var columns = List<List<u8>>()
+      for column in take buckets.map_lanes(
+        lane => solve_lane(buckets, lane, repeats[lane], lanes)
+      ) {
         columns.push(try column)
       }
 
@@ -51,8 +57,32 @@ pub fn solve(edges: [Edge], layout: Layout) -> Cells? {
   }
 }
 
-simd fn solve_lane(edges: [Edge], lanes: Lanes) -> List<u8>? {
+simd fn solve_sections(buckets: Buckets, repeats: [List<Edge>], size: SectionSize) -> List<u8>? {
+  var graph = Graph(3 * size)
+  for lane in 0..lane_count {
+    add_lane(edit graph, buckets, lane, repeats[lane], edge => cells_of(edge, size))
+  }
+
+  graph.solve()
+}
+
+simd fn solve_lane(buckets: Buckets, lane: Lane, repeats: [Edge], lanes: Lanes) -> List<u8>? {
   var graph = Graph(lanes.row_count())
-  for edge in edges { graph.add(rows_of(edge, lanes), wanted_answer(edge)) }
-  graph.solve(edges.size)
+  add_lane(edit graph, buckets, lane, repeats, edge => rows_of(edge, lanes))
+  graph.solve()
+}
+
+// It's quicker to add the repeats and take them away again than to pick them out of the buckets.
+inline fn add_lane(
+  edit graph: Graph,
+  buckets: Buckets,
+  lane: Lane,
+  repeats: [Edge],
+  place: fn(Edge) -> (Size, Size, Size),
+) {
+  buckets.each_in(lane, parts => {
+    for part in parts { graph.add(part, place) }
+  })
+
+  graph.remove(repeats, place)
 }

@@ -1,31 +1,45 @@
-import splitmix
+import ./edges { answer, edge_of, lane_of }
+import ./hashing { Hasher }
+import ./stress { Entry }
+import ./vocabulary { numbered_words, tagged }
 
-import ./edges { answer }
-
-fn random_edges(count: Size, seed: u64) -> List<Edge> {
-  var state = seed
-  List.filled_by(count, _ => splitmix.next(edit state))
-}
-
-test "lanes give every edge its answer, and most seeds work" {
-  count = each(0, 1, 100, 3000)
-  layout = Layout.lanes(lanes_for(2 * count + 100))
+// Only large tables are given lanes, so these tests ask for them.
+test "lanes give every edge its answer, with or without repeats, and most seeds work" {
+  words = numbered_words(each(0, 1, 100, 3000))
+  entries = tagged(words)
+  merged = entries + entries[..entries.size / 3] + entries[..entries.size / 20]
+  layout = Layout.lanes(lanes_for(words.size + 100))
   var solved = 0
   for seed in 0..10 {
-    edges = random_edges(count, u64(seed))
-    cells = solve(edges, layout) else continue
-    for edge in edges { expect answer(edge, layout, cells) == wanted_answer(edge) }
+    hasher = Hasher(:quick, u32(seed))
+    cells = solve_all(entries, hasher, layout)
+    expect solve_all(merged, hasher, layout) == cells
+
+    found = cells else continue
+    for entry in entries {
+      expect answer(edge_of(entry.word, hasher), layout, found) == entry.pattern
+    }
+
     solved += 1
   }
 
   expect solved >= 7
 }
 
+fn solve_all(entries: [Entry], hasher: Hasher, layout: Layout) -> Cells? {
+  buckets = Buckets.of(entries, hasher)
+  solve(buckets, repeats_in(buckets), layout)
+}
+
 test "a stall in any one lane fails the table" {
-  edge = 0x1234_5678_9abc_de05 | (u64(each(0..lane_count)) << 3)
+  lane = each(0..lane_count)
+  hasher = Hasher(:quick, 0)
+  words = numbered_words(100).filter(word => lane_of(edge_of(word, hasher)) == lane)
+  entry = Entry { word: words[0], pattern: 5 }
   layout = Layout.lanes(lanes_for(1000))
-  expect solve([edge], layout) is not none
-  expect solve([edge, edge], layout) is none
+  no_repeats = List.filled(lane_count, List<Edge>())
+  expect solve(Buckets.of([entry], hasher), no_repeats, layout) is not none
+  expect solve(Buckets.of([entry, entry], hasher), no_repeats, layout) is none
 }
 
 test "no table has more cells than sections would take" {

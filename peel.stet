@@ -5,6 +5,7 @@
 // every edge comes off like this, filling their cells in the reverse order satisfies them all.
 
 import ./cells { Cell }
+import ./edges { Edge, wanted_answer }
 
 // How one of an edge's three cells sees that edge. From the top, it has:
 //
@@ -39,26 +40,37 @@ inline fn steps_of(link: Link) -> (Int, Int) {
 }
 
 // The edges that haven't been peeled, as a sum of links for each cell.
-pub type Graph { sums: List<Link> }
+pub type Graph { sums: List<Link>, edge_count: Int = 0 }
 
 pub fn Graph.new(cell_count: Size) -> Graph { Graph { sums: List.filled(cell_count, 0) } }
 
-// Adds an edge if `times` is 1, and takes one away again if it's -1.
-pub inline fn Graph.add(edit self, cells: (Size, Size, Size), wanted: Cell, times: Int = 1) {
+// Adds edges, whose cells `place` returns in ascending order.
+pub inline fn Graph.add(edit self, edges: [Edge], place: fn(Edge) -> (Size, Size, Size)) {
+  for edge in edges { add_links(edit @sums, place(edge), wanted_answer(edge), 1) }
+  @edge_count += edges.size
+}
+
+// Takes away one copy of each of some edges that were added.
+pub inline fn Graph.remove(edit self, edges: [Edge], place: fn(Edge) -> (Size, Size, Size)) {
+  for edge in edges { add_links(edit @sums, place(edge), wanted_answer(edge), -1) }
+  @edge_count -= edges.size
+}
+
+inline fn add_links(edit sums: [Link], cells: (Size, Size, Size), wanted: Cell, times: Int) {
   require cells.0 < cells.1 < cells.2 < cells.0 + reach
 
   (a, b, c) = cells
   tail = (Int(wanted) << wanted_at) + 1
-  @sums[a] = @sums[a] +% times *% link_of(b - a, c - b, tail)
-  @sums[b] = @sums[b] +% times *% link_of(c - b, a - c, tail)
-  @sums[c] = @sums[c] +% times *% link_of(a - c, b - a, tail)
+  sums[a] = sums[a] +% times *% link_of(b - a, c - b, tail)
+  sums[b] = sums[b] +% times *% link_of(c - b, a - c, tail)
+  sums[c] = sums[c] +% times *% link_of(a - c, b - a, tail)
 }
 
 // Returns a value for each cell, or none if peeling stalls, as it always does if two edges have the
-// same three cells. `edge_count` is the number of edges that were added and not taken away.
-pub fn Graph.solve(take self, edge_count: Size) -> List<u8>? {
+// same three cells.
+pub fn Graph.solve(take self) -> List<u8>? {
   var sums = take @sums
-  order = try peel(edit sums, edge_count)
+  order = try peel(edit sums, @edge_count)
   fill(sums, order)
 }
 

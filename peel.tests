@@ -1,11 +1,11 @@
 import splitmix
 
-import ./edges { Edge, SectionSize, cells_of, wanted_answer }
+import ./edges { SectionSize, cells_of }
 
 fn solve(edges: [Edge], section_size: SectionSize) -> List<u8>? {
   var graph = Graph(3 * section_size)
-  for edge in edges { graph.add(cells_of(edge, section_size), wanted_answer(edge)) }
-  graph.solve(edges.size)
+  graph.add(edges, edge => cells_of(edge, section_size))
+  graph.solve()
 }
 
 // The plain version of peeling searches all the edges for one that has a cell to itself.

@@ -10,6 +10,7 @@ pub module
 
 part saving
 
+import ./buckets { Buckets }
 import ./cells { Cells }
 import ./construction
 import ./edges { Layout, answer, edge_of }
@@ -55,14 +56,11 @@ pub fn build(entries: [Entry], max_seeds: SeedCount = 64) -> Table fails BuildEr
     fails
   }
 
-  built = search(entries, max_seeds)
-
-  // A table can't be mended once it's in a toy, so each one is tried on all of its words first.
-  if not entries.all(entry => built.lookup(entry.word) == entry.pattern) {
-    panic("a bug in construction gave a word the wrong pattern")
+  for seed in 0..max_seeds {
+    if try_seed(entries, u32(seed)) is some(built) { return built }
   }
 
-  built
+  fail :out_of_seeds(max_seeds)
 }
 
 // Returns the pattern that `word` was given when the table was built.
@@ -76,40 +74,40 @@ pub fn Table.lookup(self, word: Str) -> Pattern {
   answer(edge_of(word, @hasher), @layout, @cells)
 }
 
-// Returns the table for the first seed that works.
-fn search(entries: [Entry], max_seeds: SeedCount) -> Table fails BuildError {
-  // A word that comes twice always stalls peeling, so there's no need to look for one until then.
-  if try_seed(entries, 0) is some(built) { return built }
-  distinct = without_repeats(entries)
-
-  // If repeats spoiled the first seed, it gets another try without them.
-  first_seed = if distinct.size < entries.size { 0 } else { 1 }
-  for seed in first_seed..max_seeds {
-    if try_seed(distinct, u32(seed)) is some(built) { return built }
+// Returns none if this seed doesn't work.
+fn try_seed(entries: [Entry], seed: u32) -> Table? fails BuildError {
+  claim if succeeds and result is some(built) {
+    every entry in entries { built.lookup(entry.word) == entry.pattern }
   }
 
-  fail :out_of_seeds(max_seeds)
+  hasher = Hasher(:quick, seed)
+  buckets = Buckets.of(entries, hasher)
+  repeats = construction.repeats_in(buckets) catch _ {
+    // A clash is almost always one word with two patterns, but two words may share a hash.
+    if first_conflict(entries) is some(conflict) { fail :conflict(conflict) }
+    return none
+  }
+
+  layout = construction.layout_for(entries.size - repeats.sum(in_lane => in_lane.size))
+  cells = try construction.solve(buckets, repeats, layout)
+
+  // A table can't be mended once it's in a toy, so each one is tried on all of its words first.
+  if not buckets.are_answered(layout, cells) {
+    panic("a bug in construction gave a word the wrong pattern")
+  }
+
+  Table { hasher, layout, cells }
 }
 
-// Returns the first entry for each word, or fails at the first entry that contradicts one.
-fn without_repeats(entries: [Entry]) -> List<Entry> fails BuildError {
-  var patterns = Map<Str, Pattern>(), distinct = List<Entry>()
+// Finds the first entry that contradicts an earlier one.
+fn first_conflict(entries: [Entry]) -> Conflict? {
+  var patterns = Map<Str, Pattern>()
   for entry in entries {
     first = patterns.get_or_insert(entry.word, entry.pattern)
     if first != entry.pattern {
-      fail :conflict(Conflict { word: entry.word, first, second: entry.pattern })
+      return Conflict { word: entry.word, first, second: entry.pattern }
     }
-
-    if patterns.size > distinct.size { distinct.push(entry) }
   }
 
-  distinct
-}
-
-// Returns none if peeling stalls.
-fn try_seed(entries: [Entry], seed: u32) -> Table? {
-  hasher = Hasher(:quick, seed)
-  layout = construction.layout_for(entries.size)
-  edges = entries.map(entry => edge_of(entry.word, hasher, entry.pattern))
-  Table { hasher, layout, cells: try construction.solve(edges, layout) }
+  none
 }

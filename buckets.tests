@@ -1,0 +1,43 @@
+import ./stress { Pattern }
+import ./vocabulary { numbered_words, tagged }
+
+fn expect_every_edge_once(entries: [Entry], hasher: Hasher) {
+  buckets = Buckets.of(entries, hasher)
+  var found = List<Edge>(), bucket_of = Map<Edge, Int>(), number = 0
+  for lane in 0..lane_count {
+    buckets.each_in(lane, parts => {
+      for part in parts {
+        for edge in part {
+          expect lane_of(edge) == lane
+
+          // Repeats and clashes are only looked for within a bucket.
+          expect bucket_of.get_or_insert(edge >> 3, number) == number
+          found.push(edge)
+        }
+      }
+
+      number += 1
+    })
+  }
+
+  expect found.sorted() == entries.map(entry => edge_of(entry.word, hasher, entry.pattern)).sorted()
+}
+
+test "each entry's edge is in its lane's buckets" (tags: List<(Text, Pattern)>, seed: u32) {
+  entries = tags.map(((word, pattern)) => Entry { word, pattern })
+  expect_every_edge_once(entries, Hasher(:quick, seed))
+}
+
+test "that holds with several batches, and several buckets in a lane" {
+  words = numbered_words(16_385) + numbered_words(16_386)
+  expect_every_edge_once(tagged(words), Hasher(:quick, 0))
+}
+
+test "the check notices one wrong answer in any batch" {
+  words = numbered_words(smallest_batch + 1)
+  var entries = words.map(word => Entry { word, pattern: 0 })
+  zeros = Cells.of([0, 0, 0])
+  expect Buckets.of(entries, Hasher(:quick, 0)).are_answered(:sections(1), zeros)
+  entries[each(0, smallest_batch)].pattern = 4
+  expect not Buckets.of(entries, Hasher(:quick, 0)).are_answered(:sections(1), zeros)
+}
