@@ -5,7 +5,7 @@
 import parallel
 
 import ./cells { Cells, Lane, lane_count }
-import ./edges { Edge, Layout, answer, edge_of, lane_of, wanted_answer }
+import ./edges { Edge, Layout, answer, edge_of, hash_of, lane_of, wanted_answer }
 import ./hashing { Hasher }
 import ./stress { Entry }
 
@@ -38,6 +38,11 @@ pub fn Buckets.of(entries: [Entry], hasher: Hasher) -> Buckets {
   Buckets { range_bits, batches }
 }
 
+// Each lane's buckets are `lane_count` apart, in the order of their rows.
+inline fn bucket_of(hash: u64, range_bits: RangeBits) -> Size {
+  lane_count * Int(hash >> 1 >> (63 - range_bits)) + lane_of(hash)
+}
+
 simd fn batch_of(entries: [Entry], hasher: Hasher, range_bits: RangeBits) -> Batch {
   var buckets = List.filled(lane_count << range_bits, List<Edge>())
   average = entries.size / buckets.size
@@ -46,10 +51,10 @@ simd fn batch_of(entries: [Entry], hasher: Hasher, range_bits: RangeBits) -> Bat
 
   for at, entry in entries {
     if entries.get(at + lookahead) is some(later) { later.word.bytes.prefetch(0) }
-    edge = edge_of(entry.word, hasher, entry.pattern)
-    edit bucket = buckets[(lane_of(edge) << range_bits) | Int(edge >> 1 >> (63 - range_bits))]
+    hash = hasher.hash(entry.word)
+    edit bucket = buckets[bucket_of(hash, range_bits)]
     bucket.prefetch(bucket.size + lookahead)
-    bucket.push(edge)
+    bucket.push(edge_of(hash, entry.pattern))
   }
 
   buckets
@@ -58,7 +63,7 @@ simd fn batch_of(entries: [Entry], hasher: Hasher, range_bits: RangeBits) -> Bat
 // Calls `visit` on each of a lane's buckets, in order. A bucket has a part from each batch.
 pub inline fn Buckets.each_in<E>(self, lane: Lane, visit: fn([[Edge]]) fails E) fails E {
   var parts = List<[Edge]>()
-  for bucket in lane << @range_bits..(lane + 1) << @range_bits {
+  for bucket in lane..lane_count << @range_bits by lane_count {
     parts.clear()
     for batch in @batches { parts.push(batch[bucket]) }
     visit(parts)
@@ -84,5 +89,12 @@ pub fn Buckets.are_answered(self, layout: Layout, cells: Cells) -> Bool {
 simd fn is_answered(batch: Batch, layout: Layout, cells: Cells) -> Bool {
   require cells.count == layout.cell_count()
 
-  batch.all(bucket => bucket.all(edge => answer(edge, layout, cells) == wanted_answer(edge)))
+  for at, bucket in batch {
+    lane = at % lane_count
+    if bucket.any(edge => answer(hash_of(edge, lane), layout, cells) != wanted_answer(edge)) {
+      return false
+    }
+  }
+
+  true
 }

@@ -3,16 +3,14 @@ import ./vocabulary { numbered_words, tagged }
 
 fn expect_every_edge_once(entries: [Entry], hasher: Hasher) {
   buckets = Buckets.of(entries, hasher)
-  var found = List<Edge>(), bucket_of = Map<Edge, Int>(), number = 0
+  var found = List<(u64, Pattern)>(), homes = Map<u64, Int>(), number = 0
   for lane in 0..lane_count {
     buckets.each_in(lane, parts => {
       for part in parts {
         for edge in part {
-          expect lane_of(edge) == lane
-
           // Repeats and clashes are only looked for within a bucket.
-          expect bucket_of.get_or_insert(edge >> 3, number) == number
-          found.push(edge)
+          expect homes.get_or_insert(hash_of(edge, lane), number) == number
+          found.push((hash_of(edge, lane), wanted_answer(edge)))
         }
       }
 
@@ -20,7 +18,7 @@ fn expect_every_edge_once(entries: [Entry], hasher: Hasher) {
     })
   }
 
-  expect found.sorted() == entries.map(entry => edge_of(entry.word, hasher, entry.pattern)).sorted()
+  expect found.sorted() == entries.map(entry => (hasher.hash(entry.word), entry.pattern)).sorted()
 }
 
 test "each entry's edge is in its lane's buckets" (tags: List<(Text, Pattern)>, seed: u32) {

@@ -2,7 +2,7 @@
 
 import ./buckets { Buckets }
 import ./cells { Cells, Lane, lane_count }
-import ./edges { Edge, Lanes, Layout, SectionSize, cells_of, rows_of }
+import ./edges { Edge, Lanes, Layout, SectionSize, cells_of, hash_of, rows_of }
 import ./peel { Graph }
 import ./repeats { Clash, Finder }
 
@@ -68,7 +68,7 @@ simd fn solve_sections(buckets: Buckets, repeats: [List<Edge>], size: SectionSiz
 
 simd fn solve_lane(buckets: Buckets, lane: Lane, repeats: [Edge], lanes: Lanes) -> List<u8>? {
   var graph = Graph(lanes.row_count())
-  add_lane(edit graph, buckets, lane, repeats, edge => rows_of(edge, lanes))
+  add_lane(edit graph, buckets, lane, repeats, edge => rows_of(hash_of(edge, lane), lanes))
   graph.solve()
 }
 

@@ -1,4 +1,4 @@
-import ./edges { answer, edge_of, lane_of }
+import ./edges { answer, lane_of }
 import ./hashing { Hasher }
 import ./stress { Entry }
 import ./vocabulary { numbered_words, tagged }
@@ -17,7 +17,7 @@ test "lanes give every edge its answer, with or without repeats, and most seeds 
 
     found = cells else continue
     for entry in entries {
-      expect answer(edge_of(entry.word, hasher), layout, found) == entry.pattern
+      expect answer(hasher.hash(entry.word), layout, found) == entry.pattern
     }
 
     solved += 1
@@ -34,7 +34,7 @@ fn solve_all(entries: [Entry], hasher: Hasher, layout: Layout) -> Cells? {
 test "a stall in any one lane fails the table" {
   lane = each(0..lane_count)
   hasher = Hasher(:quick, 0)
-  words = numbered_words(100).filter(word => lane_of(edge_of(word, hasher)) == lane)
+  words = numbered_words(100).filter(word => lane_of(hasher.hash(word)) == lane)
   entry = Entry { word: words[0], pattern: 5 }
   layout = Layout.lanes(lanes_for(1000))
   no_repeats = List.filled(lane_count, List<Edge>())

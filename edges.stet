@@ -9,7 +9,6 @@ must not panic
 import splitmix
 
 import ./cells { Cell, Cells, Lane, lane_count }
-import ./hashing { Hasher }
 
 // This is the most that keeps a count of cells within Size.
 pub type SectionSize = Int where 1 <= it <= 1 << 54
@@ -29,8 +28,9 @@ pub data Lanes { starts: Starts, window: Window }
 // With `sections`, the table is cut into three equal parts, and a word has one cell in each.
 pub type Layout = sections(SectionSize) | lanes(Lanes)
 
-// The top 61 bits of a word's hash, and then the three bits of the answer that's wanted for it.
-// With both in one number, construction never has to look back at the words.
+// A word's hash, with the answer that's wanted for it in place of its lane, which is the lowest
+// three bits. Each lane's edges are kept apart, so nothing is lost, and construction never has to
+// look back at the words.
 pub type Edge = u64
 
 pub fn Lanes.row_count(self) -> Size { @starts + 2 * @window }
@@ -42,28 +42,29 @@ pub fn Layout.cell_count(self) -> Size {
   }
 }
 
-pub inline fn edge_of(word: Str, hasher: Hasher, wanted: Cell = 0) -> Edge {
-  (hasher.hash(word) & ~u64(7)) | wanted
-}
+pub fn lane_of(hash: u64) -> Lane { Int(hash & 7) }
+
+pub fn edge_of(hash: u64, wanted: Cell) -> Edge { (hash & ~u64(7)) | wanted }
+
+pub fn hash_of(edge: Edge, lane: Lane) -> u64 { (edge & ~u64(7)) | u64(lane) }
 
 pub fn wanted_answer(edge: Edge) -> Cell { u8(edge & 7) }
 
-pub fn lane_of(edge: Edge) -> Lane { Int((edge >> 3) & 7) }
-
-// Returns the rows of an edge's cells, which don't depend on the answer that's wanted.
-pub inline fn rows_of(edge: Edge, lanes: Lanes) -> (Size, Size, Size) {
-  first = scale(edge & ~u64(7), lanes.starts)
+// Returns the rows that a word's cells are in.
+pub inline fn rows_of(hash: u64, lanes: Lanes) -> (Size, Size, Size) {
+  first = scale(hash, lanes.starts)
   (
     first,
-    first + 1 + (Int(edge >> 6) & (lanes.window - 1)),
-    first + 1 + lanes.window + (Int(edge >> 22) & (lanes.window - 1)),
+    first + 1 + (Int(hash >> 3) & (lanes.window - 1)),
+    first + 1 + lanes.window + (Int(hash >> 19) & (lanes.window - 1)),
   )
 }
 
-// Returns an edge's cell in each section. They don't depend on the answer that's wanted either.
-pub inline fn cells_of(edge: Edge, section_size: SectionSize) -> (Size, Size, Size) {
+// Returns a word's cell in each section. It ignores the lowest three bits, so it can be given the
+// word's edge in place of its hash.
+pub inline fn cells_of(hash: u64, section_size: SectionSize) -> (Size, Size, Size) {
   // Each multiplication brings other bits of the hash to the top, which is what `scale` looks at.
-  first = edge & ~u64(7)
+  first = hash & ~u64(7)
   second = first *% splitmix.increment
   third = second *% splitmix.increment
   (
@@ -73,18 +74,18 @@ pub inline fn cells_of(edge: Edge, section_size: SectionSize) -> (Size, Size, Si
   )
 }
 
-// Returns the XOR of an edge's three cells.
-pub inline fn answer(edge: Edge, layout: Layout, cells: Cells) -> Cell {
+// Returns the XOR of a word's three cells.
+pub inline fn answer(hash: u64, layout: Layout, cells: Cells) -> Cell {
   require cells.count == layout.cell_count()
 
   match layout {
     :lanes(lanes) => {
-      (a, b, c) = rows_of(edge, lanes)
-      u8(((cells.row(a) ^ cells.row(b) ^ cells.row(c)) >> (3 * lane_of(edge))) & 7)
+      (a, b, c) = rows_of(hash, lanes)
+      u8(((cells.row(a) ^ cells.row(b) ^ cells.row(c)) >> (3 * lane_of(hash))) & 7)
     }
 
     :sections(section_size) => {
-      (a, b, c) = cells_of(edge, section_size)
+      (a, b, c) = cells_of(hash, section_size)
       cells.get(a) ^ cells.get(b) ^ cells.get(c)
     }
   }

@@ -12,7 +12,7 @@ type Place = Int where 3 <= it < 64
 
 // Each round chooses slots by the bits that start at one of these places, and leaves about a tenth
 // of its edges. What's left in the end is sorted, so even crafted words can't make the search slow.
-const places: [Place; 3] = [6, 21, 36]
+const places: [Place; 3] = [3, 18, 33]
 
 // This many slots fit in the cache.
 const most_slots = 1 << 15
@@ -34,7 +34,7 @@ pub type Finder {
 
 pub fn Finder.new() -> Finder { Finder {} }
 
-// Adds the repeats among the edges of `parts`, all of which have to be in one lane.
+// Adds the repeats among the edges of `parts`.
 pub fn Finder.search(edit self, parts: [[Edge]]) fails Clash {
   if parts.sum(part => part.size) < fewest_for_a_round {
     @left.clear()
@@ -66,10 +66,11 @@ simd fn round(
   count = parts.sum(part => part.size)
   mask = min(4 << min(count, most_slots).bit_width(), most_slots) - 1
 
-  // An edge from another lane marks a vacant slot.
-  vacant = (parts.first_where(part => not part.is_empty()) else panic("there are no edges"))[0] ^ 8
+  // A slot is vacant while what's in it belongs in another.
   slots.clear()
-  slots.grow_to(mask + 1, vacant)
+  slots.grow_to(mask + 1, 0)
+  slots[0] = u64.max_value()
+  slot_bits = u64(mask) <<% place
   left.grow_to(count, 0)
 
   var aside = 0
@@ -77,7 +78,7 @@ simd fn round(
     for edge in part {
       found = replace(edit slots[Int(edge >> place) & mask], edge)
       left[aside] = found
-      aside += Int(found != vacant)
+      aside += Int(((found ^ edge) & slot_bits) == 0)
     }
   }
 

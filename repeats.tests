@@ -33,12 +33,11 @@ test "the repeats are the plain version's, however many edges share slots" (
 ) {
   // Hashes that differ in only some of their bits get through one round, or two, or all three.
   var rng = random.new(seed)
-  varying = (u64.max_value() <<% rng.below(64)) & ~u64(0x3f)
-  lane = u64(rng.below(8)) << 3
+  varying = (u64.max_value() <<% rng.below(64)) & ~u64(7)
   var edges = List<Edge>()
   for _ in 0..=Int(count) {
     hash = rng.next() & varying
-    edges.push(hash | lane | (hash >> 61))
+    edges.push(hash | (hash >> 61))
   }
 
   for _ in 0..rng.below(100) { edges.push(edges[rng.below(edges.size)]) }
@@ -57,6 +56,6 @@ test "an edge of all zeros or all ones isn't mistaken for a vacant slot" {
 
 test "there may be more edges than slots" {
   var rng = random.new(1)
-  edges = List.filled_by(most_slots + 100, _ => rng.next() & ~u64(0x38))
+  edges = List.filled_by(most_slots + 100, _ => rng.next())
   expect_plain_repeats(edges + edges[..1000], 77)
 }

@@ -13,7 +13,7 @@ part saving
 import ./buckets { Buckets }
 import ./cells { Cells }
 import ./construction
-import ./edges { Layout, answer, edge_of }
+import ./edges { Layout, answer }
 import ./hashing { Hasher }
 
 // One of eight stress patterns. What each number means is up to you.
@@ -71,7 +71,7 @@ pub fn Table.lookup(self, word: Str) -> Pattern {
   claim never allocates
   claim never panics
 
-  answer(edge_of(word, @hasher), @layout, @cells)
+  answer(@hasher.hash(word), @layout, @cells)
 }
 
 // Returns none if this seed doesn't work.
