@@ -10,13 +10,13 @@ import ./hashing { Hasher }
 import ./stress { Entry }
 
 // The average bucket has up to this many edges.
-const bucket_size = 4096
+const bucket_size = 8192
 
 // The entries are hashed in this many batches, unless they'd be too small to be worth a core.
 const most_batches = 8
 const smallest_batch = 1 << 14
 
-// How many places ahead a word, or the end of a bucket, is fetched from memory.
+// How many entries ahead a word is fetched from memory.
 const lookahead = 16
 
 // Each lane has 2 ^ this many buckets.
@@ -52,9 +52,7 @@ simd fn batch_of(entries: [Entry], hasher: Hasher, range_bits: RangeBits) -> Bat
   for at, entry in entries {
     if entries.get(at + lookahead) is some(later) { later.word.bytes.prefetch(0) }
     hash = hasher.hash(entry.word)
-    edit bucket = buckets[bucket_of(hash, range_bits)]
-    bucket.prefetch(bucket.size + lookahead)
-    bucket.push(edge_of(hash, entry.pattern))
+    buckets[bucket_of(hash, range_bits)].push(edge_of(hash, entry.pattern))
   }
 
   buckets

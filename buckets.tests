@@ -27,7 +27,7 @@ test "each entry's edge is in its lane's buckets" (tags: List<(Text, Pattern)>, 
 }
 
 test "that holds with several batches, and several buckets in a lane" {
-  words = numbered_words(16_385) + numbered_words(16_386)
+  words = numbered_words(32_768) + numbered_words(32_769)
   expect_every_edge_once(tagged(words), Hasher(:quick, 0))
 }
 

@@ -34,19 +34,27 @@ pub fn Cells.of(values: [u8]) -> Cells {
   Cells { count: values.size, bytes }
 }
 
+// This many rows are packed at a time, so that they stay in the cache.
+const block_size = 1024
+
 // Packs a column of values for each lane.
 pub simd fn Cells.of_lanes(row_count: Size, columns: [List<u8>]) -> Cells {
   require row_count <= 1 << 50, columns.size == lane_count
   require every column in columns { column.size == row_count }
   claim result.count == lane_count * row_count
 
-  var rows = List.filled(row_count, u32(0)), bytes = List.filled(3 * row_count + 1, u8(0))
-  for lane, column in columns {
-    for row, value in column { rows[row] |= u32(value & 7) << (3 * lane) }
+  var bytes = List.filled(3 * row_count + 1, u8(0))
+  for start in 0..row_count by block_size {
+    size = min(block_size, row_count - start)
+    var rows = [u32(0); block_size]
+    for lane, column in columns {
+      for row, value in column[start..start + size] { rows[row] |= u32(value & 7) << (3 * lane) }
+    }
+
+    // Each store also clears the next row's first byte, which is then overwritten.
+    for row in 0..size { bytes.store_le32(3 * (start + row), rows[row]) }
   }
 
-  // Each store also clears the next row's first byte, which is then overwritten.
-  for row, bits in rows { bytes.store_le32(3 * row, bits) }
   Cells { count: lane_count * row_count, bytes }
 }
 

@@ -24,3 +24,10 @@ test "packing by lanes is the same as packing row by row" (rows: List<[u8; 8]>) 
     for lane, value in row { expect (cells.row(at) >> (3 * lane)) % 8 == value % 8 }
   }
 }
+
+test "that holds across blocks of rows" {
+  row_count = each(block_size - 1, block_size, 2 * block_size + 1)
+  values = List.filled_by(8 * row_count, at => u8(at * at / 5 % 8))
+  columns = List.filled_by(8, lane => List.filled_by(row_count, row => values[8 * row + lane]))
+  expect Cells.of_lanes(row_count, columns) == Cells.of(values)
+}

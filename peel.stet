@@ -33,6 +33,13 @@ inline fn link_of(first_step: Int, second_step: Int, tail: Int) -> Link {
   (first_step <<% first_step_at) +% (second_step <<% second_step_at) +% tail
 }
 
+// Returns the links of the edge's next cell and its remaining one. The three steps go around in a
+// circle, so they add up to 0, and the three links add up to three tails.
+inline fn other_links(link: Link, first_step: Int, second_step: Int, tail: Int) -> (Link, Link) {
+  next = link_of(second_step, -(first_step + second_step), tail)
+  (next, 3 * tail -% link -% next)
+}
+
 inline fn steps_of(link: Link) -> (Int, Int) {
   // A negative second step has borrowed from the first, so the first is rounded to the nearest.
   first = (link +% (1 << (first_step_at - 1))) >> first_step_at
@@ -61,9 +68,11 @@ inline fn add_links(edit sums: [Link], cells: (Size, Size, Size), wanted: Cell, 
 
   (a, b, c) = cells
   tail = (Int(wanted) << wanted_at) + 1
-  sums[a] = sums[a] +% times *% link_of(b - a, c - b, tail)
-  sums[b] = sums[b] +% times *% link_of(c - b, a - c, tail)
-  sums[c] = sums[c] +% times *% link_of(a - c, b - a, tail)
+  link = link_of(b - a, c - b, tail)
+  (b_link, c_link) = other_links(link, b - a, c - b, tail)
+  sums[a] = sums[a] +% times *% link
+  sums[b] = sums[b] +% times *% b_link
+  sums[c] = sums[c] +% times *% c_link
 }
 
 // Returns a value for each cell, or none if peeling stalls, as it always does if two edges have the
@@ -77,6 +86,8 @@ pub fn Graph.solve(take self) -> List<u8>? {
 // Returns the cells in the order that they came to have one edge. Each is left with the link of the
 // edge that was peeled from it, or with 0 if that edge was peeled from another of its cells first.
 simd fn peel(edit sums: [Link], edge_count: Size) -> List<u32>? {
+  require sums.size < 1 << 32
+
   // A cell joins the queue when its count is 1, which happens at most once. That's hard to predict,
   // so each cell is written just past the end, and the end only moves if the cell belongs there.
   var queue = List.filled(sums.size + 1, u32(0)), end = 0, links = 0
@@ -95,11 +106,8 @@ simd fn peel(edit sums: [Link], edge_count: Size) -> List<u32>? {
     a = Int(queue[next])
     link = sums[a]
     (a_to_b, b_to_c) = steps_of(link)
-    c_to_a = -(a_to_b + b_to_c)
-    for (cell, gone) in [
-      (a + a_to_b, link_of(b_to_c, c_to_a, tail_of(link))),
-      (a - c_to_a, link_of(c_to_a, a_to_b, tail_of(link))),
-    ] {
+    (b_link, c_link) = other_links(link, a_to_b, b_to_c, tail_of(link))
+    for (cell, gone) in [(a + a_to_b, b_link), (a + a_to_b + b_to_c, c_link)] {
       left = sums[cell] -% gone
       sums[cell] = left
       queue[end] = u32(cell)

@@ -44,6 +44,7 @@ LoadError is Shown {
 // Returns bytes that `load` turns back into this table, on any machine.
 pub fn Table.save(self) -> List<u8> {
   var saved = List<u8>()
+  saved.reserve_exact(header_size + @cells.bytes.size + checksum_size)
   saved.extend(magic)
   saved.push(if @hasher.method is :xxh64 { 1 } else if @layout is :sections(_) { 2 } else { 3 })
   saved.put_le32(@hasher.seed)
