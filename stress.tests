@@ -1,3 +1,5 @@
+import splitmix
+
 import ./vocabulary { expect_every_pattern, numbered_words, tagged }
 
 test "any vocabulary gets its patterns back" (patterns: Map<Text, Pattern>) {
@@ -101,4 +103,38 @@ test "repeats and order make no difference to the table" {
 test "repeats don't use up a seed" {
   entry = Entry { word: "again", pattern: 3 }
   expect build([entry, entry], max_seeds: 1).lookup("again") == 3
+}
+
+test "the first conflict is the one that's named, even when its entries are hashed far apart" {
+  words = numbered_words(40_000)
+  entries =
+    tagged(words) + [Entry { word: "word9", pattern: 0 }, Entry { word: "word3", pattern: 0 }]
+  expect build(entries) fails :conflict(Conflict { word: "word9", first: 1, second: 0 })
+}
+
+// Returns a seed and two words that both hash to 0 with it, because their ends cancel its first
+// key.
+fn colliding_words() -> (u32, List<Text>) {
+  for seed in 0..100_000 {
+    var state = u64(seed)
+    key = splitmix.next(edit state).le_bytes()
+    if key.is_ascii() {
+      return (
+        u32(seed),
+        ["one", "two"].map(middle => concat([key[..4], middle, key[4..]]).utf8_lossy()),
+      )
+    }
+  }
+
+  panic("no key was text")
+}
+
+test "two words with the same hash aren't a conflict, and only cost a seed if they disagree" {
+  (seed, words) = colliding_words()
+  expect words.all(word => Hasher(:quick, seed).hash(word) == 0)
+  expect try_seed(tagged(words), seed) is none
+  expect try_seed(tagged(words), seed + 1) is not none
+
+  agreeing = words.map(word => Entry { word, pattern: 6 })
+  expect_every_pattern(try_seed(agreeing, seed) else panic("it stalled"), agreeing)
 }

@@ -1,16 +1,21 @@
 // Compares the package with a plain version, which writes format 1 just as the first release did.
 // It shares no code with the package, so that one slip can't change both.
-import crc
 import random
+import splitmix
 import xxh
 
+import ./forging { forged }
 import ../stress { BuildError, Conflict, Entry, Pattern, build, load }
 import ../vocabulary { expect_every_pattern, numbered_words, tagged }
 
 data PlainTable { seed: u32, section_size: Size, cells: List<u8> }
 
 fn plain_cells_of(word: Str, seed: u32, section_size: Size) -> List<Size> {
-  var hash = xxh.xxh64(word, seed) / 8 * 8, cells = List<Size>()
+  plain_sections(xxh.xxh64(word, seed), section_size)
+}
+
+fn plain_sections(word_hash: u64, section_size: Size) -> List<Size> {
+  var hash = word_hash / 8 * 8, cells = List<Size>()
   for section in 0..3 {
     cells.push(section * section_size + Int(hash.mul_high(u64(section_size))))
     hash = hash *% 0x9e37_79b9_7f4a_7c15
@@ -74,8 +79,7 @@ fn PlainTable.save(self) -> List<u8> {
     packed[bit / 8] |= ((@cells[bit / 3] >> (bit % 3)) & 1) << (bit % 8)
   }
 
-  body = concat(["STRS", [u8(1)], @seed.le_bytes(), u64(@section_size).le_bytes(), packed])
-  concat([body, crc.crc32(0, body).le_bytes()])
+  forged(1, @seed, u64(@section_size), packed)
 }
 
 // Expects the same error from both versions, or the same answers from a table that's no larger.
@@ -120,4 +124,63 @@ test "a table in format 1 gives the answers that it always did, even for unknown
   }
 
   expect toy.save() == plain.save()
+}
+
+// The rest of this file reads formats 2 and 3 the slow way, so that a change to them is noticed.
+
+fn number_in(bytes: [u8]) -> u64 {
+  var number: u64 = 0
+  for byte in reverse bytes { number = number * 256 + byte }
+  number
+}
+
+fn plain_hash(word: [u8], seed: u32) -> u64 {
+  n = word.size
+  if n == 0 or n > 16 { return xxh.xxh64(word, seed) }
+
+  var outer = number_in([word[0], 0, 0, 0, word[n - 1]]), inner = u64(word[n / 2])
+  if n >= 4 {
+    step = n / 8 * 4
+    outer = number_in(concat([word[..4], word[n - 4..]]))
+    inner = number_in(concat([word[step..step + 4], word[n - step - 4..n - step]]))
+  }
+
+  var state = u64(seed)
+  a = outer ^ splitmix.next(edit state)
+  b = inner ^ (splitmix.next(edit state) +% u64(n) *% 0x9e37_79b9_7f4a_7c15)
+  (a *% b) ^ a.mul_high(b)
+}
+
+fn plain_answer(packed: [u8], cells: [Size]) -> u8 {
+  var answer: u8 = 0
+  for cell in cells {
+    for k in 0..3 {
+      answer ^= ((packed[(3 * cell + k) / 8] >> ((3 * cell + k) % 8)) & 1) << k
+    }
+  }
+
+  answer
+}
+
+test "formats 2 and 3 give the plain reader's answers, for words of every size" (seed: u32) {
+  var rng = random.new(seed)
+  (starts, window) = (3 + 3 * rng.below(20), 3 * (1 << rng.below(6)))
+  rows = starts + 2 * window
+  packed = rng.bytes(3 * rows + 1)
+  in_sections = load(forged(2, seed, u64(8 * rows / 3), packed))
+  in_lanes = load(forged(3, seed, u64(starts + (window << 32)), packed))
+
+  var word = ""
+  for _ in 0..20 {
+    hash = plain_hash(word, seed)
+    expect in_sections.lookup(word) == plain_answer(packed, plain_sections(hash, 8 * rows / 3))
+
+    first = Int(hash.mul_high(u64(starts)))
+    second = first + 1 + (Int(hash / 8) & (window - 1))
+    third = first + 1 + window + (Int(hash / (1 << 19)) & (window - 1))
+    cells: List<Size> = [first, second, third].map(row => 8 * row + Int(hash % 8))
+    expect in_lanes.lookup(word) == plain_answer(packed, cells)
+
+    word.push(u8(rng.below(128)))
+  }
 }

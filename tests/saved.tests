@@ -1,18 +1,12 @@
 import codec
-import crc
 
+import ./forging { forged }
 import ../stress { Entry, Pattern, build, load }
 import ../vocabulary { expect_every_pattern, numbered_words, tagged }
 
 fn saved_sample() -> List<u8> {
   words = numbered_words(40)
   build(tagged(words)).save()
-}
-
-// Returns a table with a correct checksum, whatever its other fields say.
-fn forged(version: u8, seed: u32, layout: u64, cells: [u8]) -> List<u8> {
-  body = concat(["STRS", [version], seed.le_bytes(), layout.le_bytes(), cells])
-  concat([body, crc.crc32(0, body).le_bytes()])
 }
 
 test "any vocabulary gets its patterns back after saving and loading" (
