@@ -4,7 +4,7 @@
 
 import parallel
 
-import ./cells { Cells, Lane, lane_count }
+import ./cells { Cell, Cells, Lane, lane_count }
 import ./edges { Edge, Layout, answer, edge_of, hash_of, lane_of, wanted_answer }
 import ./hashing { Hasher }
 import ./stress { Entry }
@@ -27,7 +27,20 @@ type Batch = List<List<Edge>>
 
 pub type Buckets { range_bits: RangeBits, batches: List<Batch> }
 
+// Whether a word with this hash and answer has its edge in a bucket of the right lane.
+pub spec fn Buckets.has(self, hash: u64, wanted: Cell) -> Bool {
+  any batch in @batches { is_in(batch, hash, wanted) }
+}
+
+spec fn is_in(batch: Batch, hash: u64, wanted: Cell) -> Bool {
+  any at in 0..batch.size {
+    at % lane_count == lane_of(hash) and batch[at].has(edge_of(hash, wanted))
+  }
+}
+
 pub fn Buckets.of(entries: [Entry], hasher: Hasher) -> Buckets {
+  claim every entry in entries { result.has(hasher.hash(entry.word), entry.pattern) }
+
   range_bits = (entries.size / (lane_count * bucket_size)).bit_width()
   batch_size = max(entries.size.ceil_div(most_batches), smallest_batch)
   batches = parallel.filled_by(
@@ -44,12 +57,16 @@ inline fn bucket_of(hash: u64, range_bits: RangeBits) -> Size {
 }
 
 simd fn batch_of(entries: [Entry], hasher: Hasher, range_bits: RangeBits) -> Batch {
+  claim every entry in entries { is_in(result, hasher.hash(entry.word), entry.pattern) }
+
   var buckets = List.filled(lane_count << range_bits, List<Edge>())
   average = entries.size / buckets.size
   room = average + 3 * average.isqrt()
   for edit bucket in buckets { bucket.reserve_exact(room) }
 
   for at, entry in entries {
+    invariant every done in entries[..at] { is_in(buckets, hasher.hash(done.word), done.pattern) }
+
     if entries.get(at + lookahead) is some(later) { later.word.bytes.prefetch(0) }
     hash = hasher.hash(entry.word)
     buckets[bucket_of(hash, range_bits)].push(edge_of(hash, entry.pattern))
@@ -80,19 +97,45 @@ pub inline fn Buckets.map_lanes<T, E>(self, work: pure fn(Lane) -> T fails E) ->
 // Returns whether the cells give every edge the answer that's wanted for it.
 pub fn Buckets.are_answered(self, layout: Layout, cells: Cells) -> Bool {
   require cells.count == layout.cell_count()
+  claim every hash: u64, wanted: Cell {
+    if result and @has(hash, wanted) { answer(hash, layout, cells) == wanted }
+  }
 
   parallel.map(@batches, batch => is_answered(batch, layout, cells)).all(is_right => is_right)
 }
 
 simd fn is_answered(batch: Batch, layout: Layout, cells: Cells) -> Bool {
   require cells.count == layout.cell_count()
+  claim every hash: u64, wanted: Cell {
+    if result and is_in(batch, hash, wanted) { answer(hash, layout, cells) == wanted }
+  }
 
   for at, bucket in batch {
-    lane = at % lane_count
-    if bucket.any(edge => answer(hash_of(edge, lane), layout, cells) != wanted_answer(edge)) {
-      return false
-    }
+    if not is_bucket_answered(bucket, at % lane_count, layout, cells) { return false }
   }
 
   true
+}
+
+inline fn is_bucket_answered(bucket: [Edge], lane: Lane, layout: Layout, cells: Cells) -> Bool {
+  require cells.count == layout.cell_count()
+  claim every hash: u64, wanted: Cell {
+    if result and lane == lane_of(hash) and bucket.has(edge_of(hash, wanted)) {
+      answer(hash, layout, cells) == wanted
+    }
+  }
+
+  prove every hash: u64, wanted: Cell {
+    hash_of(edge_of(hash, wanted), lane_of(hash)) == hash
+      and wanted_answer(edge_of(hash, wanted)) == wanted
+  } by {
+    an_edge_loses_nothing(hash, wanted)
+  }
+
+  bucket.all(edge => answer(hash_of(edge, lane), layout, cells) == wanted_answer(edge))
+}
+
+proof fn an_edge_loses_nothing(hash: u64, wanted: Cell) {
+  claim hash_of(edge_of(hash, wanted), lane_of(hash)) == hash
+  claim wanted_answer(edge_of(hash, wanted)) == wanted
 }

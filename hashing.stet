@@ -17,12 +17,14 @@ pub type Hasher {
   outer_key: u64,
   inner_key: u64,
 }
+  claim @outer_key == key(@seed, 1) and @inner_key == key(@seed, 2)
 
 pub fn Hasher.new(method: Method, seed: u32) -> Hasher {
-  var state = u64(seed)
-  outer_key = splitmix.next(edit state)
-  Hasher { method, seed, outer_key, inner_key: splitmix.next(edit state) }
+  Hasher { method, seed, outer_key: key(seed, 1), inner_key: key(seed, 2) }
 }
+
+// Returns SplitMix64's nth number for a seed.
+fn key(seed: u32, n: u64) -> u64 { splitmix.mix(u64(seed) +% n *% splitmix.increment) }
 
 // A word of up to 16 bytes is read in pieces that overlap, so that there's no loop, and no branch
 // among the usual lengths for the processor to guess wrong.
