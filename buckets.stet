@@ -125,17 +125,11 @@ inline fn is_bucket_answered(bucket: [Edge], lane: Lane, layout: Layout, cells: 
     }
   }
 
+  // An edge and its lane give back both the hash and the answer.
   prove every hash: u64, wanted: Cell {
     hash_of(edge_of(hash, wanted), lane_of(hash)) == hash
       and wanted_answer(edge_of(hash, wanted)) == wanted
-  } by {
-    an_edge_loses_nothing(hash, wanted)
   }
 
   bucket.all(edge => answer(hash_of(edge, lane), layout, cells) == wanted_answer(edge))
-}
-
-proof fn an_edge_loses_nothing(hash: u64, wanted: Cell) {
-  claim hash_of(edge_of(hash, wanted), lane_of(hash)) == hash
-  claim wanted_answer(edge_of(hash, wanted)) == wanted
 }
