@@ -3,7 +3,6 @@
 
 must not panic
 
-import hint
 import splitmix
 import xxh
 
@@ -43,7 +42,7 @@ pub inline fn Hasher.hash(self, word: [u8]) -> u64 {
     }
   }
 
-  long_hash(word, @seed)
+  xxh.xxh64(word, @seed)
 }
 
 // Multiplies the two parts of a word, and folds the 128-bit product in half. The size changes a key
@@ -52,9 +51,4 @@ inline fn Hasher.mix(self, outer: u64, inner: u64, size: Size) -> u64 {
   a = outer ^ @outer_key
   b = inner ^ (@inner_key +% u64(size) *% splitmix.increment)
   (a *% b) ^ a.mul_high(b)
-}
-
-fn long_hash(word: [u8], seed: u32) -> u64 {
-  hint.no_inline()
-  xxh.xxh64(word, seed)
 }
