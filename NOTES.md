@@ -11,6 +11,8 @@
 4. A damaged table is refused, and no bytes can crash the loader.
 5. A lookup reads three cells, and never allocates or crashes, even for a word that I didn't supply.
 6. A million words build in seconds, and take no more than four bits each.
+7. A table that an earlier release saved still loads, and gives the same answers.
 
 ## Other rules
 - If several words have conflicting patterns, the error names the first entry that contradicts an earlier one.
+- A table that's loaded and saved again keeps its format. Only building it again moves it to a newer one.

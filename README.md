@@ -1,5 +1,5 @@
 # stress
-Gives a talking toy the stress pattern of every word it knows, in about 3.7 bits a word, without storing the words.
+Gives a talking toy the stress pattern of every word it knows, in about 3.6 or 3.7 bits a word, without storing the words.
 
 Add the package to your project with `stet add PATH/TO/THIS/FOLDER toy/stress`, and then:
 
@@ -30,26 +30,43 @@ The demo is a toy that hums the words that you give it:
     tmp/demo banana kangaroo
 
 ## How it works
-Each word hashes to three cells of three bits, whose XOR is its pattern (edges.stet). `build` peels the hypergraph that the words make, and fills the cells in reverse order (peel.stet). If peeling stalls, it tries the next seed. There are 1.23 cells for each word, and 32 more for the sake of tiny vocabularies. At every size that was measured, the first seed worked over 80% of the time.
+Each word hashes (hashing.stet) to three cells of three bits, whose XOR is its pattern (edges.stet). `build` hashes the words on all cores (buckets.stet), sets aside the repeats (repeats.stet), peels the hypergraph that the words make, and fills the cells in reverse order (peel.stet). If peeling stalls, it tries the next seed. At every size that was measured, the first seed worked over 80% of the time.
 
-A million made-up words build in about 0.1 s, or 0.3 s if any is repeated, and save as 461,285 bytes. A lookup takes about 25 ns. To time your own machine:
+The number of words decides the layout (construction.stet):
+- Below 400,000, there are 1.23 cells for each word, and 32 more for the sake of tiny vocabularies.
+- From there up, the words are split among eight lanes, which are peeled at the same time. That takes fewer cells: 1.19 for each word, at a million.
+
+`load` still reads the tables that the first release saved, in format 1, and they give the same answers. New tables are in format 2 or 3, which the first release refuses with `:unknown_version`.
+
+These are for a million made-up words of 3 to 14 letters, on a shared machine with four cores, whose times vary by up to a factor of two:
+
+| | |
+|-|-|
+| Building | About 11 ms, or 15 ms if one word in twenty is repeated. On one core, about 40 ms |
+| Memory while building | About 21 MB, besides the entries |
+| The saved table | 446,350 bytes, or 3.57 bits a word |
+| Saving, or loading | Under 0.1 ms |
+| A lookup | About 7 ns, or 20 ns in a shuffled order, where the word has to come from memory |
+
+Eight words build in about a microsecond. To time your own machine, on ten vocabularies:
 
     stet build bench/main.stet -o tmp/bench
-    tmp/bench 1000000
+    tmp/bench 1000000 10
 
-The hash (XXH64) and the checksum (CRC-32) aren't cryptographic. Words that were crafted to collide could use up the seeds, and someone who edits a table can correct its checksum.
+The hash (one multiplication for a word of 1 to 16 bytes, and XXH64 for any other) and the checksum (CRC-32) aren't cryptographic. Words that were crafted to collide could use up the seeds, and someone who edits a table can correct its checksum.
 
 ## What's proved
 - A table that's saved and loaded again is the same table, and gives the same answers.
 - `load` refuses a saved table that has any one byte changed, is cut short, or has bytes added to its end.
-- A lookup reads exactly three cells.
+- A lookup makes exactly three reads of the table, one for each cell.
 - No bytes can crash `load`, and no word can crash `lookup`, short of running out of memory. The compiler also checks that `lookup` never allocates.
 
 ## What's checked on every build
-Every supplied word gets its own pattern back, so a word with two patterns never ends up in a table. `build` looks up every entry before it returns, and would panic sooner than return a wrong table. It's proved that no table skips that check.
+Every supplied word gets its own pattern back, so a word with two patterns never ends up in a table. `build` tries every entry's hash on the finished table before it returns, and would panic sooner than return a wrong table. It's proved that no table or entry skips that check, and that `lookup` then gives the same answers.
 
 ## What's only tested
-- That construction finds a right table, so the check passes. Peeling is compared with a plain version, and a million words go through building, saving and loading.
+- That construction finds a right table, so the check passes. Peeling, the search for repeats and the whole of `build` are compared with plain versions, and a million words go through building, saving and loading.
 - That a conflict, or running out of seeds, gives its own error.
+- That each format is read as it was written down, so a table in format 1 keeps its answers.
 - The size and the speed, and that repeats and order make no difference.
 - That damage to several bytes is refused. About one in four billion randomly damaged tables would pass the checksum.
