@@ -30,7 +30,7 @@ The demo is a toy that hums the words that you give it:
     tmp/demo banana kangaroo
 
 ## How it works
-Each word hashes (hashing.stet) to three cells of three bits, whose XOR is its pattern (edges.stet). `build` hashes the words on all cores (buckets.stet), sets aside the repeats (repeats.stet), peels the hypergraph that the words make, and fills the cells in reverse order (peel.stet). If peeling stalls, it tries the next seed. At every size that was measured, the first seed worked over 80% of the time.
+Each word hashes (hashing.stet) to three cells of three bits, whose XOR is its pattern (edges.stet). `build` hashes the words on all cores (buckets.stet), sets aside the repeats (repeats.stet), peels the hypergraph that the words make, and fills the cells in reverse order (peel.stet). If peeling stalls, it tries the next seed. At every size that was measured, the first seed worked over 75% of the time, and at a million words about 97%.
 
 The number of words decides the layout (construction.stet):
 - Below 400,000, there are 1.23 cells for each word, and 32 more for the sake of tiny vocabularies.
