@@ -13,3 +13,15 @@ pub fn tagged(words: [Text]) -> List<Entry> {
 pub fn expect_every_pattern(toy: Table, entries: [Entry]) {
   for entry in entries { expect toy.lookup(entry.word) == entry.pattern }
 }
+
+// Two words of each size that the hash treats in its own way, and of the sizes between. The saved
+// tables in tests/tables/ were made from these, so they mustn't change.
+pub fn words_of_every_size() -> List<Text> {
+  var words: List<Text> = ["", "na\u{ef}ve", "\u{1f9f8}"]
+  for size in 1..=40 {
+    words.push("pneumonoultramicroscopicsilicovolcanoconiosis".first_bytes(size))
+    words.push("hippopotomonstrosesquippedaliophobically".last_bytes(size))
+  }
+
+  words
+}

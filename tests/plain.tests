@@ -151,6 +151,13 @@ fn plain_hash(word: [u8], seed: u32) -> u64 {
   (a *% b) ^ a.mul_high(b)
 }
 
+fn plain_lanes(hash: u64, starts: Int, window: Int) -> List<Size> {
+  first = Int(hash.mul_high(u64(starts)))
+  second = first + 1 + (Int(hash / 8) & (window - 1))
+  third = first + 1 + window + (Int(hash / (1 << 19)) & (window - 1))
+  [first, second, third].map(row => 8 * row + Int(hash % 8))
+}
+
 fn plain_answer(packed: [u8], cells: [Size]) -> u8 {
   var answer: u8 = 0
   for cell in cells {
@@ -174,13 +181,19 @@ test "formats 2 and 3 give the plain reader's answers, for words of every size" 
   for _ in 0..20 {
     hash = plain_hash(word, seed)
     expect in_sections.lookup(word) == plain_answer(packed, plain_sections(hash, 8 * rows / 3))
-
-    first = Int(hash.mul_high(u64(starts)))
-    second = first + 1 + (Int(hash / 8) & (window - 1))
-    third = first + 1 + window + (Int(hash / (1 << 19)) & (window - 1))
-    cells: List<Size> = [first, second, third].map(row => 8 * row + Int(hash % 8))
-    expect in_lanes.lookup(word) == plain_answer(packed, cells)
+    expect in_lanes.lookup(word) == plain_answer(packed, plain_lanes(hash, starts, window))
 
     word.push(u8(rng.below(128)))
+  }
+}
+
+test "so does format 3 with each window that `build` can choose" {
+  (starts, window) = (70_001, 1 << each(1..=16))
+  var rng = random.new(1)
+  packed = rng.bytes(3 * (starts + 2 * window) + 1)
+  toy = load(forged(3, 9, u64(starts + (window << 32)), packed))
+  for word in numbered_words(200) {
+    expect toy.lookup(word)
+      == plain_answer(packed, plain_lanes(plain_hash(word, 9), starts, window))
   }
 }

@@ -2,7 +2,7 @@ import codec
 
 import ./forging { forged }
 import ../stress { Entry, Pattern, build, load }
-import ../vocabulary { expect_every_pattern, numbered_words, tagged }
+import ../vocabulary { expect_every_pattern, numbered_words, tagged, words_of_every_size }
 
 fn saved_sample() -> List<u8> {
   words = numbered_words(40)
@@ -94,4 +94,37 @@ test "a table that version 1 saved still gives its answers" {
   toy = load(codec.from_hex("{header}{cells}febc82fa") else panic("that isn't hex"))
   words = "bear rabbit giraffe elephant banana kangaroo rhinoceros armadillo".words()
   expect words.map(word => Int(toy.lookup(word))) == [0, 1, 2, 3, 4, 5, 6, 7]
+}
+
+// The second release wrote these, with seed 1. Never write them again: add a file for a new format.
+// Its `build` only uses format 3 for large tables, so that one was given lanes by hand.
+const format_2: [u8] = embed "tables/format-2.bin"
+const format_3: [u8] = embed "tables/format-3.bin"
+
+fn expect_old_answers(saved: [u8], numbered_count: Size, for_unknown_words: [Int]) {
+  toy = load(saved)
+  words = words_of_every_size() + numbered_words(numbered_count)
+  expect_every_pattern(toy, tagged(words))
+  expect List.filled_by(20, n => Int(toy.lookup("y".repeat(2 * n + 2)))) == for_unknown_words
+  expect toy.save() == saved
+}
+
+test "a table that was saved in format 2 still gives its answers" {
+  expect format_2[4] == 2
+  expect_old_answers(format_2, 584, [4, 5, 1, 6, 6, 5, 2, 7, 4, 4, 3, 1, 6, 3, 0, 3, 1, 1, 0, 4])
+}
+
+test "a table that was saved in format 3 still gives its answers" {
+  expect format_3[4] == 3
+  expect_old_answers(format_3, 1000, [7, 0, 3, 0, 0, 2, 2, 6, 0, 1, 7, 7, 0, 3, 4, 0, 2, 2, 7, 4])
+}
+
+test "a table with lanes is refused if it's damaged" {
+  var saved = copy format_3
+  for at in 0..saved.size {
+    expect load(saved[..at]) fails _
+    saved[at] ^= u8(1) << (at % 8)
+    expect load(saved) fails _
+    saved[at] = format_3[at]
+  }
 }
