@@ -3,6 +3,7 @@
 // merged list in which one word in twenty comes again.
 import random
 import stress { Entry }
+import xxh
 
 // The time spent on each call, over all the rounds.
 type Times {
@@ -67,6 +68,7 @@ fn main() -> u8 {
   }
 
   var rng = random.new(1), distinct = Tally {}, merged = Tally {}, bytes = 0, mismatches = 0
+  var digest: u64 = 0
   for _ in 0..rounds {
     words = made_up_words(count, edit rng)
     var entries = words.map(word => Entry { word, pattern: u8(rng.below(8)) })
@@ -79,6 +81,7 @@ fn main() -> u8 {
     rng.shuffle(edit questions)
     mismatches += Int(merged.run(entries, questions) != saved)
     bytes = max(bytes, saved.size)
+    digest = xxh.xxh64(saved, digest)
   }
 
   wrong_answers = distinct.wrong_answers + merged.wrong_answers
@@ -87,6 +90,7 @@ fn main() -> u8 {
   Console.print("words: {count}")
   Console.print("wrong answers: {wrong_answers}")
   Console.print("tables that repeats changed: {mismatches}")
+  Console.print("digest of the tables: {digest.hex(16)}")
   Console.print("bytes: {bytes}")
   Console.print("bits a word: {(8.0 * F64(bytes) / F64(count)).to_fixed(2)}")
   if wrong_answers == 0 and mismatches == 0 { 0 } else { 1 }
