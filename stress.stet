@@ -42,6 +42,26 @@ BuildError is Shown {
 pub type Table { hasher: Hasher, layout: Layout, cells: Cells }
   where cells.count == layout.cell_count(), hasher.method is :quick or layout is :sections(_)
 
+// Whether no word has two different patterns.
+pub spec fn agree(entries: [Entry]) -> Bool {
+  every a in entries {
+    every b in entries { a.word != b.word or a.pattern == b.pattern }
+  }
+}
+
+// Whether this describes the first entry that contradicts an earlier one.
+pub spec fn is_first_conflict(entries: [Entry], conflict: Conflict) -> Bool {
+  any at, entry in entries {
+    agree(entries[..at])
+      and entry.word == conflict.word
+      and entry.pattern == conflict.second
+      and conflict.first != conflict.second
+      and any earlier in entries[..at] {
+        earlier.word == conflict.word and earlier.pattern == conflict.first
+      }
+  }
+}
+
 // Returns a table that gives each entry's word its pattern. It tries up to `max_seeds` seeds, and
 // most seeds work. An entry may be repeated, and the order of the entries makes no difference.
 pub fn build(entries: [Entry], max_seeds: SeedCount = 64) -> Table fails BuildError {
@@ -55,6 +75,8 @@ pub fn build(entries: [Entry], max_seeds: SeedCount = 64) -> Table fails BuildEr
   } {
     fails
   }
+
+  claim if fails :conflict(conflict) { is_first_conflict(entries, conflict) }
 
   for seed in 0..max_seeds {
     if try_seed(entries, u32(seed)) is some(built) { return built }
@@ -80,6 +102,8 @@ fn try_seed(entries: [Entry], seed: u32) -> Table? fails BuildError {
     every entry in entries { built.lookup(entry.word) == entry.pattern }
   }
 
+  claim if fails :conflict(conflict) { is_first_conflict(entries, conflict) }
+
   hasher = Hasher(:quick, seed)
   buckets = Buckets.of(entries, hasher)
   repeats = construction.repeats_in(buckets) catch _ {
@@ -101,8 +125,15 @@ fn try_seed(entries: [Entry], seed: u32) -> Table? fails BuildError {
 
 // Finds the first entry that contradicts an earlier one.
 fn first_conflict(entries: [Entry]) -> Conflict? {
+  claim if result is some(conflict) { is_first_conflict(entries, conflict) } else { agree(entries) }
+
   var patterns = Map<Str, Pattern>()
-  for entry in entries {
+  for at, entry in entries {
+    invariant every earlier in entries[..at] { patterns.get(earlier.word) == earlier.pattern }
+    invariant every word, _ in patterns {
+      any earlier in entries[..at] { earlier.word == word }
+    }
+
     first = patterns.get_or_insert(entry.word, entry.pattern)
     if first != entry.pattern {
       return Conflict { word: entry.word, first, second: entry.pattern }
