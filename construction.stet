@@ -10,6 +10,8 @@ import ./repeats { Clash, Finder }
 const fewest_for_lanes = 400_000
 
 pub fn layout_for(edge_count: Size) -> Layout {
+  claim 100 * result.cell_count() <= 126 * edge_count + 3500
+
   if edge_count >= fewest_for_lanes { return :lanes(lanes_for(edge_count)) }
 
   // A large hypergraph almost always peels if it has over 1.222 cells for each edge. A small one is
@@ -19,9 +21,17 @@ pub fn layout_for(edge_count: Size) -> Layout {
 
 // These numbers were found by experiment, and have about 19 seeds in 20 work.
 pub fn lanes_for(edge_count: Size) -> Lanes {
+  claim if edge_count >= fewest_for_lanes {
+    100 * lane_count * result.row_count() <= 126 * edge_count
+  }
+
   // A wide window wastes rows at the ends. With a narrow one, two words may get the same cells.
   var window = 2
-  while window * window < 6 * edge_count and window < 1 << 16 { window *= 2 }
+  while window * window < 6 * edge_count and window < 1 << 16 {
+    invariant window == 2 or window * window < 24 * edge_count
+
+    window *= 2
+  }
 
   in_lane = edge_count.ceil_div(lane_count)
   rows = 112 * in_lane / 100 + 40 * in_lane / window + 3 * window / 2 + 4 * in_lane.isqrt()

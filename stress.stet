@@ -62,6 +62,11 @@ pub spec fn is_first_conflict(entries: [Entry], conflict: Conflict) -> Bool {
   }
 }
 
+// Whether this many bytes are at most four bits a word. A small table may have 36 bytes more.
+pub spec fn is_compact(bytes: Int, word_count: Int) -> Bool {
+  8 * (bytes - if word_count < 1000 { 36 } else { 0 }) <= 4 * word_count
+}
+
 // Returns a table that gives each entry's word its pattern. It tries up to `max_seeds` seeds, and
 // most seeds work. An entry may be repeated, and the order of the entries makes no difference.
 pub fn build(entries: [Entry], max_seeds: SeedCount = 64) -> Table fails BuildError {
@@ -77,6 +82,7 @@ pub fn build(entries: [Entry], max_seeds: SeedCount = 64) -> Table fails BuildEr
   }
 
   claim if fails :conflict(conflict) { is_first_conflict(entries, conflict) }
+  claim if succeeds { is_compact(result.save().size, entries.size) }
 
   for seed in 0..max_seeds {
     if try_seed(entries, u32(seed)) is some(built) { return built }
@@ -103,6 +109,7 @@ fn try_seed(entries: [Entry], seed: u32) -> Table? fails BuildError {
   }
 
   claim if fails :conflict(conflict) { is_first_conflict(entries, conflict) }
+  claim if succeeds and result is some(built) { is_compact(built.save().size, entries.size) }
 
   hasher = Hasher(:quick, seed)
   buckets = Buckets.of(entries, hasher)
