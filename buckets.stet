@@ -75,14 +75,16 @@ simd fn batch_of(entries: [Entry], hasher: Hasher, range_bits: RangeBits) -> Bat
   buckets
 }
 
-// Calls `visit` on each of a lane's buckets, in order. A bucket has a part from each batch.
-pub inline fn Buckets.each_in<E>(self, lane: Lane, visit: fn([[Edge]]) fails E) fails E {
+// How many buckets each lane has.
+pub fn Buckets.range_count(self) -> Size { 1 << @range_bits }
+
+// Returns one of a lane's buckets, which has a part from each batch.
+pub fn Buckets.parts(self, lane: Lane, range: Size) -> List<[Edge]> {
+  require range < @range_count()
+
   var parts = List<[Edge]>()
-  for bucket in lane..lane_count << @range_bits by lane_count {
-    parts.clear()
-    for batch in @batches { parts.push(batch[bucket]) }
-    visit(parts)
-  }
+  for batch in @batches { parts.push(batch[lane_count * range + lane]) }
+  parts
 }
 
 // Returns what `work` gives for each lane, using all cores if there are enough edges.

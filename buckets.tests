@@ -5,8 +5,8 @@ fn expect_every_edge_once(entries: [Entry], hasher: Hasher) {
   buckets = Buckets.of(entries, hasher)
   var found = List<(u64, Pattern)>(), homes = Map<u64, Int>(), number = 0
   for lane in 0..lane_count {
-    buckets.each_in(lane, parts => {
-      for part in parts {
+    for range in 0..buckets.range_count() {
+      for part in buckets.parts(lane, range) {
         for edge in part {
           // Repeats and clashes are only looked for within a bucket.
           expect homes.get_or_insert(hash_of(edge, lane), number) == number
@@ -15,7 +15,7 @@ fn expect_every_edge_once(entries: [Entry], hasher: Hasher) {
       }
 
       number += 1
-    })
+    }
   }
 
   expect found.sorted() == entries.map(entry => (hasher.hash(entry.word), entry.pattern)).sorted()

@@ -2,7 +2,7 @@
 
 import ./buckets { Buckets }
 import ./cells { Cells, Lane, lane_count }
-import ./edges { Edge, Lanes, Layout, SectionSize, cells_of, hash_of, rows_of }
+import ./edges { Edge, Lanes, Layout, SectionSize }
 import ./peel { Graph }
 import ./repeats { Clash, Finder }
 
@@ -42,7 +42,7 @@ pub fn lanes_for(edge_count: Size) -> Lanes {
 pub fn repeats_in(buckets: Buckets) -> List<List<Edge>> fails Clash {
   buckets.map_lanes(lane => {
     var finder = Finder()
-    buckets.each_in(lane, parts => finder.search(parts))
+    for range in 0..buckets.range_count() { finder.search(buckets.parts(lane, range)) }
     finder.repeats
   })
 }
@@ -68,31 +68,22 @@ pub fn solve(buckets: Buckets, repeats: [List<Edge>], layout: Layout) -> Cells? 
 }
 
 simd fn solve_sections(buckets: Buckets, repeats: [List<Edge>], size: SectionSize) -> List<u8>? {
-  var graph = Graph(3 * size)
-  for lane in 0..lane_count {
-    add_lane(edit graph, buckets, lane, repeats[lane], edge => cells_of(edge, size))
-  }
-
+  var graph = Graph(:sections(size))
+  for lane in 0..lane_count { add_lane(edit graph, buckets, lane, repeats[lane]) }
   graph.solve()
 }
 
 simd fn solve_lane(buckets: Buckets, lane: Lane, repeats: [Edge], lanes: Lanes) -> List<u8>? {
-  var graph = Graph(lanes.row_count())
-  add_lane(edit graph, buckets, lane, repeats, edge => rows_of(hash_of(edge, lane), lanes))
+  var graph = Graph(:lanes(lanes))
+  add_lane(edit graph, buckets, lane, repeats)
   graph.solve()
 }
 
 // It's quicker to add the repeats and take them away again than to pick them out of the buckets.
-inline fn add_lane(
-  edit graph: Graph,
-  buckets: Buckets,
-  lane: Lane,
-  repeats: [Edge],
-  place: fn(Edge) -> (Size, Size, Size),
-) {
-  buckets.each_in(lane, parts => {
-    for part in parts { graph.add(part, place) }
-  })
+inline fn add_lane(edit graph: Graph, buckets: Buckets, lane: Lane, repeats: [Edge]) {
+  for range in 0..buckets.range_count() {
+    for part in buckets.parts(lane, range) { graph.add(part, lane) }
+  }
 
-  graph.remove(repeats, place)
+  graph.remove(repeats, lane)
 }

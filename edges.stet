@@ -42,6 +42,14 @@ pub fn Layout.cell_count(self) -> Size {
   }
 }
 
+// How many cells one hypergraph has. That's a lane's if there are lanes, and otherwise the table's.
+pub fn Layout.graph_size(self) -> Size {
+  match self {
+    :sections(section_size) => 3 * section_size
+    :lanes(lanes) => lanes.row_count()
+  }
+}
+
 pub fn lane_of(hash: u64) -> Lane { Int(hash & 7) }
 
 pub fn edge_of(hash: u64, wanted: Cell) -> Edge { (hash & ~u64(7)) | wanted }
@@ -72,6 +80,14 @@ pub inline fn cells_of(hash: u64, section_size: SectionSize) -> (Size, Size, Siz
     section_size + scale(second, section_size),
     2 * section_size + scale(third, section_size),
   )
+}
+
+// Returns where a word's cells are in its hypergraph, in ascending order.
+pub inline fn places_of(hash: u64, layout: Layout) -> (Size, Size, Size) {
+  match layout {
+    :sections(section_size) => cells_of(hash, section_size)
+    :lanes(lanes) => rows_of(hash, lanes)
+  }
 }
 
 // Returns the XOR of a word's three cells.

@@ -4,8 +4,8 @@
 // right. So the edge is set aside, or peeled, which may leave other cells with only one edge. If
 // every edge comes off like this, filling their cells in the reverse order satisfies them all.
 
-import ./cells { Cell }
-import ./edges { Edge, wanted_answer }
+import ./cells { Cell, Lane }
+import ./edges { Edge, Layout, hash_of, places_of, wanted_answer }
 
 // How one of an edge's three cells sees that edge. From the top, it has:
 //
@@ -47,19 +47,27 @@ inline fn steps_of(link: Link) -> (Int, Int) {
 }
 
 // The edges that haven't been peeled, as a sum of links for each cell.
-pub type Graph { sums: List<Link>, edge_count: Int = 0 }
+pub type Graph { layout: Layout, sums: List<Link>, edge_count: Int = 0 }
 
-pub fn Graph.new(cell_count: Size) -> Graph { Graph { sums: List.filled(cell_count, 0) } }
+pub inline fn Graph.new(layout: Layout) -> Graph {
+  Graph { layout, sums: List.filled(layout.graph_size(), 0) }
+}
 
-// Adds edges, whose cells `place` returns in ascending order.
-pub inline fn Graph.add(edit self, edges: [Edge], place: fn(Edge) -> (Size, Size, Size)) {
-  for edge in edges { add_links(edit @sums, place(edge), wanted_answer(edge), 1) }
+// Adds some of a lane's edges.
+pub inline fn Graph.add(edit self, edges: [Edge], lane: Lane) {
+  for edge in edges {
+    add_links(edit @sums, places_of(hash_of(edge, lane), @layout), wanted_answer(edge), 1)
+  }
+
   @edge_count += edges.size
 }
 
 // Takes away one copy of each of some edges that were added.
-pub inline fn Graph.remove(edit self, edges: [Edge], place: fn(Edge) -> (Size, Size, Size)) {
-  for edge in edges { add_links(edit @sums, place(edge), wanted_answer(edge), -1) }
+pub inline fn Graph.remove(edit self, edges: [Edge], lane: Lane) {
+  for edge in edges {
+    add_links(edit @sums, places_of(hash_of(edge, lane), @layout), wanted_answer(edge), -1)
+  }
+
   @edge_count -= edges.size
 }
 

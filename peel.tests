@@ -3,8 +3,8 @@ import splitmix
 import ./edges { SectionSize, cells_of }
 
 fn solve(edges: [Edge], section_size: SectionSize) -> List<u8>? {
-  var graph = Graph(3 * section_size)
-  graph.add(edges, edge => cells_of(edge, section_size))
+  var graph = Graph(:sections(section_size))
+  graph.add(edges, 0)
   graph.solve()
 }
 
