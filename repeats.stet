@@ -5,10 +5,12 @@
 // shared a slot by chance, and go through another round. Unlike probing a hash table, that has no
 // branch on each edge for the processor to guess wrong.
 
+part proofs/repeats
+
 import ./edges { Edge }
 
 // The position of one of the hash's bits in an edge.
-type Place = Int where 3 <= it < 64
+type Place = Int where 3 <= it <= 49
 
 // Each round chooses slots by the bits that start at one of these places, and leaves about a tenth
 // of its edges. What's left in the end is sorted, so even crafted words can't make the search slow.
@@ -16,6 +18,9 @@ const places: [Place; 3] = [3, 18, 33]
 
 // This many slots fit in the cache.
 const most_slots = 1 << 15
+
+// A mask that picks a slot.
+type Mask = Int where 1 <= it < most_slots
 
 // Fewer edges than this are sorted straight away.
 const fewest_for_a_round = 12
@@ -34,24 +39,63 @@ pub type Finder {
 
 pub fn Finder.new() -> Finder { Finder {} }
 
+pub spec fn is_clash(a: Edge, b: Edge) -> Bool { a != b and a >> 3 == b >> 3 }
+
+pub spec fn has_clash(edges: [Edge]) -> Bool {
+  any a in edges {
+    any b in edges { is_clash(a, b) }
+  }
+}
+
+// How many times an edge comes again after its first.
+pub spec fn extra_copies(edges: [Edge], edge: Edge) -> Int { max(edges.count_of(edge) - 1, 0) }
+
+pub spec fn joined(parts: [[Edge]]) -> [Edge] { parts.flat_map(part => part) }
+
 // Adds the repeats among the edges of `parts`.
 pub fn Finder.search(edit self, parts: [[Edge]]) fails Clash {
+  claim fails == has_clash(joined(parts))
+  claim if succeeds {
+    every edge: Edge {
+      @repeats.count_of(edge) == (old @repeats).count_of(edge) + extra_copies(joined(parts), edge)
+    }
+  }
+
   if parts.sum(part => part.size) < fewest_for_a_round {
     @left.clear()
-    for part in parts { @left.extend(part) }
+    for at, part in parts {
+      invariant @left == joined(parts[..at])
+
+      @left.extend(part)
+    }
   } else {
     round(parts, places[0], edit @slots, edit @left, edit @repeats)
   }
 
   for place in places[1..] {
+    invariant is_reduced(joined(parts), old @repeats, @left, @repeats)
+
     if @left.size < fewest_for_a_round { break }
     swap(edit @left, edit @spare)
     round([@spare[..]], place, edit @slots, edit @left, edit @repeats)
   }
 
   @left.sort()
-  for at in 1..@left.size {
-    if is_twin(@left[at], @left[at - 1]) { @repeats.push(@left[at]) }
+  add_sorted_repeats(@left, edit @repeats)
+}
+
+inline fn add_sorted_repeats(edges: [Edge], edit repeats: List<Edge>) fails Clash {
+  proved require every j in 0..edges.size {
+    every i in 0..j { edges[i] <= edges[j] }
+  }
+
+  claim fails == has_clash(edges)
+  claim if succeeds { is_reduced(edges, old repeats, [], repeats) }
+
+  for at in 1..edges.size {
+    invariant is_reduced(edges[..min(at, edges.size)], old repeats, [], repeats)
+
+    if is_twin(edges[at], edges[at - 1]) { repeats.push(edges[at]) }
   }
 }
 
@@ -63,6 +107,12 @@ simd fn round(
   edit left: List<Edge>,
   edit repeats: List<Edge>,
 ) fails Clash {
+  claim if fails {
+    has_clash(joined(parts))
+  } else {
+    is_reduced(joined(parts), old repeats, left, repeats)
+  }
+
   count = parts.sum(part => part.size)
   mask = min(4 << min(count, most_slots).bit_width(), most_slots) - 1
 
@@ -70,24 +120,95 @@ simd fn round(
   slots.clear()
   slots.grow_to(mask + 1, 0)
   slots[0] = u64.max_value()
-  slot_bits = u64(mask) <<% place
   left.grow_to(count, 0)
 
+  aside = set_aside(parts, place, mask, edit slots, edit left)
+  proof a_round_reduces(joined(parts), left[..aside], place, mask, slots, repeats)
+  sift(aside, place, mask, slots, edit left, edit repeats)
+}
+
+inline fn slot_of(edge: Edge, place: Place, mask: Mask) -> Size { Int(edge >> place) & mask }
+
+// Writes each edge to its slot. Those that are pushed out go at the start of `left`, and it returns
+// how many there are.
+inline fn set_aside(
+  parts: [[Edge]],
+  place: Place,
+  mask: Mask,
+  edit slots: [Edge],
+  edit left: [Edge],
+) -> Size {
+  require slots.size == mask + 1
+  proved require joined(parts).size <= left.size
+  proved require every edge: Edge { not is_in_slot(edge, place, mask, slots) }
+  claim result <= left.size
+  claim every edge: Edge {
+    joined(parts).count_of(edge)
+      == left[..result].count_of(edge) + Int(is_in_slot(edge, place, mask, slots))
+  }
+
+  slot_bits = u64(mask) <<% place
   var aside = 0
-  for part in parts {
-    for edge in part {
-      found = replace(edit slots[Int(edge >> place) & mask], edge)
-      left[aside] = found
-      aside += Int(((found ^ edge) & slot_bits) == 0)
+  spec var seen = List<Edge>()
+  for number, part in parts {
+    invariant seen == joined(parts[..number]) and 0 <= aside <= seen.size <= left.size
+    invariant every edge: Edge {
+      seen.count_of(edge)
+        == left[..aside].count_of(edge) + Int(is_in_slot(edge, place, mask, slots))
     }
+
+    prove joined(parts) == joined(parts[..number]) + part + joined(parts[number + 1..])
+    for at, edge in part {
+      invariant seen == joined(parts[..number]) + part[..at]
+        and 0 <= aside <= seen.size <= left.size
+      invariant every other: Edge {
+        seen.count_of(other)
+          == left[..aside].count_of(other) + Int(is_in_slot(other, place, mask, slots))
+      }
+
+      found = replace(edit slots[slot_of(edge, place, mask)], edge)
+      left[aside] = found
+      prove (((found ^ edge) & slot_bits) == 0)
+        == (slot_of(found, place, mask) == slot_of(edge, place, mask)) by bits
+      aside += Int(((found ^ edge) & slot_bits) == 0)
+      spec seen = seen + [edge]
+    }
+  }
+
+  aside
+}
+
+// Moves an edge from the first `aside` of `left` to `repeats` if its twin is in its slot.
+inline fn sift(
+  aside: Size,
+  place: Place,
+  mask: Mask,
+  slots: [Edge],
+  edit left: List<Edge>,
+  edit repeats: List<Edge>,
+) fails Clash {
+  spec edges = (old left)[..aside]
+
+  require slots.size == mask + 1, aside <= left.size
+  claim fails == clashes_with_slots(edges, place, mask, slots)
+  claim if succeeds {
+    left == unsettled(edges, place, mask, slots)
+      and repeats == old repeats + settled(edges, place, mask, slots)
   }
 
   // Each edge is written to the ends of both lists, and only the right one grows.
   var left_end = 0, repeats_end = repeats.size
   repeats.grow_by(aside, 0)
   for at in 0..aside {
+    invariant 0 <= left_end <= at and 0 <= repeats_end <= (old repeats).size + at
+    invariant left.size == (old left).size and repeats.size == (old repeats).size + aside
+    invariant every later in at..aside { left[later] == edges[later] }
+    invariant left[..left_end] == unsettled(edges[..at], place, mask, slots)
+    invariant repeats[..repeats_end] == old repeats + settled(edges[..at], place, mask, slots)
+    invariant not clashes_with_slots(edges[..at], place, mask, slots)
+
     edge = left[at]
-    is_repeat = is_twin(edge, slots[Int(edge >> place) & mask])
+    is_repeat = is_twin(edge, slots[slot_of(edge, place, mask)])
     (left[left_end], repeats[repeats_end]) = (edge, edge)
     left_end += Int(not is_repeat)
     repeats_end += Int(is_repeat)
@@ -98,6 +219,9 @@ simd fn round(
 }
 
 inline fn is_twin(a: Edge, b: Edge) -> Bool fails Clash {
+  claim fails == is_clash(a, b)
+  claim if succeeds { result == (a == b) }
+
   if (a ^ b) -% 1 < 7 { fail Clash {} }  // They differ, and only in their answers.
   a == b
 }
