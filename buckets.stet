@@ -2,11 +2,17 @@
 // cell. A bucket is small enough to search for repeats in the cache, and its edges all go into one
 // short stretch of one lane.
 
+part proofs/buckets
+
 import parallel
 
-import ./cells { Cell, Cells, Lane, lane_count }
-import ./edges { Edge, Layout, answer, edge_of, hash_of, lane_of, wanted_answer }
+import ./cells { Cells, Lane, lane_count }
+import ./edges {
+  Edge, Equation, Layout, answer, copies_in, edge_of, equation_of, hash_of, is_met, lane_of,
+  wanted_answer,
+}
 import ./hashing { Hasher }
+import ./repeats { joined }
 import ./stress { Entry }
 
 // The average bucket has up to this many edges.
@@ -25,21 +31,21 @@ type RangeBits = Int where 0 <= it <= 42
 // The edges of some of the entries, in a list for each bucket.
 type Batch = List<List<Edge>>
 
-pub type Buckets { range_bits: RangeBits, batches: List<Batch> }
-
-// Whether a word with this hash and answer has its edge in a bucket of the right lane.
-pub spec fn Buckets.has(self, hash: u64, wanted: Cell) -> Bool {
-  any batch in @batches { is_in(batch, hash, wanted) }
+pub type Buckets {
+  range_bits: RangeBits,
+  batches: List<Batch>,
+  pub readonly equations: ProofOnly<List<Equation>>,
 }
+  // Each equation's edge is in its own bucket, and nothing else is in any.
+  claim are_sorted_into(@batches, @equations, @range_bits)
 
-spec fn is_in(batch: Batch, hash: u64, wanted: Cell) -> Bool {
-  any at in 0..batch.size {
-    at % lane_count == lane_of(hash) and batch[at].has(edge_of(hash, wanted))
-  }
+// An equation for each entry, in the same order.
+pub spec fn equations_of(entries: [Entry], hasher: Hasher) -> [Equation] {
+  entries.map(entry => Equation { hash: hasher.hash(entry.word), wanted: entry.pattern })
 }
 
 pub fn Buckets.of(entries: [Entry], hasher: Hasher) -> Buckets {
-  claim every entry in entries { result.has(hasher.hash(entry.word), entry.pattern) }
+  claim result.equations == equations_of(entries, hasher)
 
   range_bits = (entries.size / (lane_count * bucket_size)).bit_width()
   batch_size = max(entries.size.ceil_div(most_batches), smallest_batch)
@@ -48,16 +54,19 @@ pub fn Buckets.of(entries: [Entry], hasher: Hasher) -> Buckets {
     batch => batch_of(entries.chunk_up_to(batch, batch_size), hasher, range_bits),
   )
 
-  Buckets { range_bits, batches }
+  proof batches_join(batches, entries, hasher, batch_size, range_bits, batches.size)
+  Buckets { range_bits, batches, equations: proof_only(equations_of(entries, hasher)) }
 }
 
 // Each lane's buckets are `lane_count` apart, in the order of their rows.
 inline fn bucket_of(hash: u64, range_bits: RangeBits) -> Size {
+  claim result < lane_count << range_bits and result % lane_count == lane_of(hash)
+
   lane_count * Int(hash >> 1 >> (63 - range_bits)) + lane_of(hash)
 }
 
 simd fn batch_of(entries: [Entry], hasher: Hasher, range_bits: RangeBits) -> Batch {
-  claim every entry in entries { is_in(result, hasher.hash(entry.word), entry.pattern) }
+  claim is_batch(result, equations_of(entries, hasher), range_bits)
 
   var buckets = List.filled(lane_count << range_bits, List<Edge>())
   average = entries.size / buckets.size
@@ -65,11 +74,21 @@ simd fn batch_of(entries: [Entry], hasher: Hasher, range_bits: RangeBits) -> Bat
   for edit bucket in buckets { bucket.reserve_exact(room) }
 
   for at, entry in entries {
-    invariant every done in entries[..at] { is_in(buckets, hasher.hash(done.word), done.pattern) }
+    invariant is_batch(buckets, equations_of(entries[..at], hasher), range_bits)
 
     if entries.get(at + lookahead) is some(later) { later.word.bytes.prefetch(0) }
     hash = hasher.hash(entry.word)
     buckets[bucket_of(hash, range_bits)].push(edge_of(hash, entry.pattern))
+    proof {
+      done = equations_of(entries[..at], hasher)
+      latest = Equation { hash, wanted: entry.pattern }
+      prove equations_of(entries[..at + 1], hasher) == done + [latest]
+      prove every bucket, edges in buckets {
+        edges == edges_for(done + [latest], bucket, range_bits)
+      } by {
+        one_more_equation(done, latest, bucket, range_bits)
+      }
+    }
   }
 
   buckets
@@ -78,12 +97,45 @@ simd fn batch_of(entries: [Entry], hasher: Hasher, range_bits: RangeBits) -> Bat
 // How many buckets each lane has.
 pub fn Buckets.range_count(self) -> Size { 1 << @range_bits }
 
+// Which of its lane's buckets a hash goes in.
+pub spec fn Buckets.range_of(self, hash: u64) -> Int {
+  claim 0 <= result < @range_count()
+
+  bucket_of(hash, @range_bits) / lane_count
+}
+
 // Returns one of a lane's buckets, which has a part from each batch.
 pub fn Buckets.parts(self, lane: Lane, range: Size) -> List<[Edge]> {
   require range < @range_count()
+  claim joined(result).size <= @equations.size
+  claim every equation: Equation {
+    copies_in(joined(result), lane, equation)
+      == if lane_of(equation.hash) == lane and @range_of(equation.hash) == range {
+        @equations.count_of(equation)
+      } else {
+        0
+      }
+  }
 
+  bucket = lane_count * range + lane
   var parts = List<[Edge]>()
-  for batch in @batches { parts.push(batch[lane_count * range + lane]) }
+  for at, batch in @batches {
+    invariant joined(parts) == contents(@batches[..at], bucket)
+
+    parts.push(batch[bucket])
+  }
+
+  prove every equation: Equation {
+    copies_in(joined(parts), lane, equation)
+      == if bucket_of(equation.hash, @range_bits) == bucket {
+        @equations.count_of(equation)
+      } else {
+        0
+      }
+  } by {
+    a_bucket_has_each_copy(@equations, bucket, @range_bits, equation)
+  }
+
   parts
 }
 
@@ -99,18 +151,15 @@ pub inline fn Buckets.map_lanes<T, E>(self, work: pure fn(Lane) -> T fails E) ->
 // Returns whether the cells give every edge the answer that's wanted for it.
 pub fn Buckets.are_answered(self, layout: Layout, cells: Cells) -> Bool {
   require cells.count == layout.cell_count()
-  claim every hash: u64, wanted: Cell {
-    if result and @has(hash, wanted) { answer(hash, layout, cells) == wanted }
-  }
+  claim result == every equation in @equations { is_met(equation, layout, cells) }
 
+  proof every_edge_is_an_equation(@batches, @equations, @range_bits, layout, cells)
   parallel.map(@batches, batch => is_answered(batch, layout, cells)).all(is_right => is_right)
 }
 
 simd fn is_answered(batch: Batch, layout: Layout, cells: Cells) -> Bool {
   require cells.count == layout.cell_count()
-  claim every hash: u64, wanted: Cell {
-    if result and is_in(batch, hash, wanted) { answer(hash, layout, cells) == wanted }
-  }
+  claim result == every at, bucket in batch { are_met(bucket, at, layout, cells) }
 
   for at, bucket in batch {
     if not is_bucket_answered(bucket, at % lane_count, layout, cells) { return false }
@@ -121,17 +170,7 @@ simd fn is_answered(batch: Batch, layout: Layout, cells: Cells) -> Bool {
 
 inline fn is_bucket_answered(bucket: [Edge], lane: Lane, layout: Layout, cells: Cells) -> Bool {
   require cells.count == layout.cell_count()
-  claim every hash: u64, wanted: Cell {
-    if result and lane == lane_of(hash) and bucket.has(edge_of(hash, wanted)) {
-      answer(hash, layout, cells) == wanted
-    }
-  }
-
-  // An edge and its lane give back both the hash and the answer.
-  prove every hash: u64, wanted: Cell {
-    hash_of(edge_of(hash, wanted), lane_of(hash)) == hash
-      and wanted_answer(edge_of(hash, wanted)) == wanted
-  }
+  claim result == every edge in bucket { is_met(equation_of(edge, lane), layout, cells) }
 
   bucket.all(edge => answer(hash_of(edge, lane), layout, cells) == wanted_answer(edge))
 }

@@ -33,6 +33,10 @@ pub type Layout = sections(SectionSize) | lanes(Lanes)
 // look back at the words.
 pub type Edge = u64
 
+// What a table has to do for a word: the three cells of this hash have to XOR to `wanted`. Claims
+// use these, and the code packs them into edges.
+pub data Equation { hash: u64, wanted: Cell }
+
 pub fn Lanes.row_count(self) -> Size { @starts + 2 * @window }
 
 pub fn Layout.cell_count(self) -> Size {
@@ -57,6 +61,24 @@ pub fn edge_of(hash: u64, wanted: Cell) -> Edge { (hash & ~u64(7)) | wanted }
 pub fn hash_of(edge: Edge, lane: Lane) -> u64 { (edge & ~u64(7)) | u64(lane) }
 
 pub fn wanted_answer(edge: Edge) -> Cell { u8(edge & 7) }
+
+// How many of a lane's edges stand for this equation.
+pub spec fn copies_in(edges: [Edge], lane: Lane, equation: Equation) -> Int {
+  if lane_of(equation.hash) == lane {
+    edges.count_of(edge_of(equation.hash, equation.wanted))
+  } else {
+    0
+  }
+}
+
+pub spec fn equation_of(edge: Edge, lane: Lane) -> Equation {
+  claim lane_of(result.hash) == lane and edge_of(result.hash, result.wanted) == edge
+  claim every other: Equation {
+    if lane_of(other.hash) == lane and edge_of(other.hash, other.wanted) == edge { other == result }
+  }
+
+  Equation { hash: hash_of(edge, lane), wanted: wanted_answer(edge) }
+}
 
 // Returns the rows that a word's cells are in.
 pub inline fn rows_of(hash: u64, lanes: Lanes) -> (Size, Size, Size) {
@@ -84,10 +106,18 @@ pub inline fn cells_of(hash: u64, section_size: SectionSize) -> (Size, Size, Siz
 
 // Returns where a word's cells are in its hypergraph, in ascending order.
 pub inline fn places_of(hash: u64, layout: Layout) -> (Size, Size, Size) {
+  claim result.0 < result.1 < result.2 < layout.graph_size()
+
   match layout {
     :sections(section_size) => cells_of(hash, section_size)
     :lanes(lanes) => rows_of(hash, lanes)
   }
+}
+
+pub spec fn is_met(equation: Equation, layout: Layout, cells: Cells) -> Bool {
+  opaque
+
+  cells.count == layout.cell_count() and answer(equation.hash, layout, cells) == equation.wanted
 }
 
 // Returns the XOR of a word's three cells.

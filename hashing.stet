@@ -28,6 +28,9 @@ fn key(seed: u32, n: u64) -> u64 { splitmix.mix(u64(seed) +% n *% splitmix.incre
 // A word of up to 16 bytes is read in pieces that overlap, so that there's no loop, and no branch
 // among the usual lengths for the processor to guess wrong.
 pub inline fn Hasher.hash(self, word: [u8]) -> u64 {
+  claim never panics
+  claim terminates
+
   size = word.size
   if @method is :quick {
     if 4 <= size <= 16 {
