@@ -1,10 +1,14 @@
 // Chooses a layout for some edges, and finds its cells.
 
+part proofs/construction
+
 import ./buckets { Buckets }
 import ./cells { Cells, Lane, lane_count }
-import ./edges { Edge, Lanes, Layout, SectionSize }
+import ./edges {
+  Edge, Equation, Lanes, Layout, SectionSize, copies_in, edge_of, equation_of, lane_of,
+}
 import ./peel { Graph }
-import ./repeats { Clash, Finder }
+import ./repeats { Clash, Finder, extra_copies, has_clash, is_clash, joined }
 
 // From here up, lanes take fewer cells than sections.
 const fewest_for_lanes = 400_000
@@ -38,13 +42,54 @@ pub fn lanes_for(edge_count: Size) -> Lanes {
   Lanes { starts: max(rows - 2 * window, 1), window }
 }
 
+// Whether two equations want different answers for one hash.
+pub spec fn are_at_odds(equations: [Equation]) -> Bool {
+  any a in equations {
+    any b in equations { a.hash == b.hash and a.wanted != b.wanted }
+  }
+}
+
+// Whether these are the edges of every copy but one of each of a lane's equations.
+pub spec fn are_repeats(edges: [Edge], lane: Lane, equations: [Equation]) -> Bool {
+  every equation: Equation {
+    lane_of(equation.hash) != lane
+      or copies_in(edges, lane, equation) == max(equations.count_of(equation) - 1, 0)
+  }
+}
+
 // Returns every copy of an edge but one, in a list for each lane.
 pub fn repeats_in(buckets: Buckets) -> List<List<Edge>> fails Clash {
-  buckets.map_lanes(lane => {
-    var finder = Finder()
-    for range in 0..buckets.range_count() { finder.search(buckets.parts(lane, range)) }
-    finder.repeats
-  })
+  claim fails == are_at_odds(buckets.equations)
+  claim if succeeds {
+    result.size == lane_count
+      and every lane, edges in result { are_repeats(edges, lane, buckets.equations) }
+  }
+
+  buckets.map_lanes(lane => repeats_in_lane(buckets, lane))
+}
+
+fn repeats_in_lane(buckets: Buckets, lane: Lane) -> List<Edge> fails Clash {
+  claim if fails {
+    are_at_odds(buckets.equations)
+  } else {
+    are_repeats(result, lane, buckets.equations)
+      and agree_before(buckets, lane, buckets.range_count())
+  }
+
+  var finder = Finder()
+  for range in 0..buckets.range_count() {
+    invariant agree_before(buckets, lane, range)
+    invariant every equation: Equation {
+      copies_in(finder.repeats, lane, equation)
+        == max(copies_before(buckets, lane, range, equation) - 1, 0)
+    }
+
+    parts = buckets.parts(lane, range)
+    proof a_clash_is_a_disagreement(buckets, lane, range, joined(parts))
+    finder.search(parts)
+  }
+
+  finder.repeats
 }
 
 // Returns cells that give each edge its answer, or none if peeling stalls. `repeats` has each

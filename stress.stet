@@ -74,6 +74,10 @@ pub fn build(entries: [Entry], max_seeds: SeedCount = 64) -> Table fails BuildEr
     every entry in entries { result.lookup(entry.word) == entry.pattern }
   }
 
+  // A word with two patterns is always reported as that, and nothing else ever is.
+  claim (fails :conflict(_)) == not agree(entries)
+  claim if fails :conflict(conflict) { is_first_conflict(entries, conflict) }
+
   // A contradiction is never settled silently in favor of one side.
   claim if any a in entries {
     any b in entries { a.word == b.word and a.pattern != b.pattern }
@@ -81,10 +85,11 @@ pub fn build(entries: [Entry], max_seeds: SeedCount = 64) -> Table fails BuildEr
     fails
   }
 
-  claim if fails :conflict(conflict) { is_first_conflict(entries, conflict) }
   claim if succeeds { is_compact(result.save().size, entries.size) }
 
   for seed in 0..max_seeds {
+    invariant seed == 0 or agree(entries)
+
     if try_seed(entries, u32(seed)) is some(built) { return built }
   }
 
@@ -108,7 +113,11 @@ fn try_seed(entries: [Entry], seed: u32) -> Table? fails BuildError {
     every entry in entries { built.lookup(entry.word) == entry.pattern }
   }
 
-  claim if fails :conflict(conflict) { is_first_conflict(entries, conflict) }
+  claim fails == not agree(entries)
+  claim if fails {
+    fails :conflict(conflict) and is_first_conflict(entries, conflict)
+  }
+
   claim if succeeds and result is some(built) { is_compact(built.save().size, entries.size) }
 
   hasher = Hasher(:quick, seed)
