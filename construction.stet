@@ -7,13 +7,18 @@ import ./cells { Cells, Lane, lane_count }
 import ./edges {
   Edge, Equation, Lanes, Layout, SectionSize, copies_in, edge_of, equation_of, lane_of,
 }
-import ./peel { Graph }
+import ./peel { Graph, can_peel }
 import ./repeats { Clash, Finder, extra_copies, has_clash, is_clash, joined }
 
 // From here up, lanes take fewer cells than sections.
 const fewest_for_lanes = 400_000
 
+// The rows of a lane are counted in 32 bits, which is enough for this many.
+pub const most_edges = 25_000_000_000
+
 pub fn layout_for(edge_count: Size) -> Layout {
+  require edge_count <= most_edges
+  claim can_peel(result)
   claim 100 * result.cell_count() <= 126 * edge_count + 3500
 
   if edge_count >= fewest_for_lanes { return :lanes(lanes_for(edge_count)) }
@@ -57,6 +62,13 @@ pub spec fn are_repeats(edges: [Edge], lane: Lane, equations: [Equation]) -> Boo
   }
 }
 
+// Whether taking these edges away would leave a copy of each of a lane's equations.
+pub spec fn are_spare(edges: [Edge], lane: Lane, equations: [Equation]) -> Bool {
+  every equation: Equation {
+    copies_in(edges, lane, equation) <= max(equations.count_of(equation) - 1, 0)
+  }
+}
+
 // Returns every copy of an edge but one, in a list for each lane.
 pub fn repeats_in(buckets: Buckets) -> List<List<Edge>> fails Clash {
   claim fails == are_at_odds(buckets.equations)
@@ -95,6 +107,8 @@ fn repeats_in_lane(buckets: Buckets, lane: Lane) -> List<Edge> fails Clash {
 // Returns cells that give each edge its answer, or none if peeling stalls. `repeats` has each
 // lane's extra copies of edges.
 pub fn solve(buckets: Buckets, repeats: [List<Edge>], layout: Layout) -> Cells? {
+  proved require can_peel(layout), repeats.size == lane_count
+  proved require every lane, edges in repeats { are_spare(edges, lane, buckets.equations) }
   claim if result is some(cells) { cells.count == layout.cell_count() }
 
   match layout {
@@ -113,12 +127,17 @@ pub fn solve(buckets: Buckets, repeats: [List<Edge>], layout: Layout) -> Cells? 
 }
 
 simd fn solve_sections(buckets: Buckets, repeats: [List<Edge>], size: SectionSize) -> List<u8>? {
+  proved require can_peel(:sections(size)), repeats.size == lane_count
+  proved require every lane, edges in repeats { are_spare(edges, lane, buckets.equations) }
+
   var graph = Graph(:sections(size))
   for lane in 0..lane_count { add_lane(edit graph, buckets, lane, repeats[lane]) }
   graph.solve()
 }
 
 simd fn solve_lane(buckets: Buckets, lane: Lane, repeats: [Edge], lanes: Lanes) -> List<u8>? {
+  proved require can_peel(:lanes(lanes)), are_spare(repeats, lane, buckets.equations)
+
   var graph = Graph(:lanes(lanes))
   add_lane(edit graph, buckets, lane, repeats)
   graph.solve()
@@ -126,9 +145,41 @@ simd fn solve_lane(buckets: Buckets, lane: Lane, repeats: [Edge], lanes: Lanes) 
 
 // It's quicker to add the repeats and take them away again than to pick them out of the buckets.
 inline fn add_lane(edit graph: Graph, buckets: Buckets, lane: Lane, repeats: [Edge]) {
+  proved require are_spare(repeats, lane, buckets.equations)
+  claim graph.layout == old graph.layout
+  claim every equation: Equation {
+    graph.equations.count_of(equation)
+      == (old graph.equations).count_of(equation) + copies_kept(buckets, lane, repeats, equation)
+  }
+
   for range in 0..buckets.range_count() {
-    for part in buckets.parts(lane, range) { graph.add(part, lane) }
+    invariant graph.layout == old graph.layout
+    invariant every equation: Equation {
+      graph.equations.count_of(equation)
+        == (old graph.equations).count_of(equation) + copies_before(buckets, lane, range, equation)
+    }
+
+    add_bucket(edit graph, buckets.parts(lane, range), lane)
   }
 
   graph.remove(repeats, lane)
+}
+
+inline fn add_bucket(edit graph: Graph, parts: [[Edge]], lane: Lane) {
+  claim graph.layout == old graph.layout
+  claim every equation: Equation {
+    graph.equations.count_of(equation)
+      == (old graph.equations).count_of(equation) + copies_in(joined(parts), lane, equation)
+  }
+
+  for at, part in parts {
+    invariant graph.layout == old graph.layout
+    invariant every equation: Equation {
+      graph.equations.count_of(equation)
+        == (old graph.equations).count_of(equation) + copies_in(joined(parts[..at]), lane, equation)
+    }
+
+    prove joined(parts[..at + 1]) == joined(parts[..at]) + part
+    graph.add(part, lane)
+  }
 }

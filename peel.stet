@@ -4,8 +4,10 @@
 // right. So the edge is set aside, or peeled, which may leave other cells with only one edge. If
 // every edge comes off like this, filling their cells in the reverse order satisfies them all.
 
+part proofs/links
+
 import ./cells { Cell, Lane }
-import ./edges { Edge, Layout, hash_of, places_of, wanted_answer }
+import ./edges { Edge, Equation, Layout, copies_in, equation_of, hash_of, places_of, wanted_answer }
 
 // How one of an edge's three cells sees that edge. From the top, it has:
 //
@@ -30,12 +32,25 @@ const reach = 1 << 21
 inline fn tail_of(link: Link) -> Int { link & ((1 << second_step_at) - 1) }
 
 inline fn link_of(first_step: Int, second_step: Int, tail: Int) -> Link {
+  claim if are_steps(first_step, second_step) and is_tail(tail) {
+    result == exact_link(first_step, second_step, tail)
+  }
+
   (first_step <<% first_step_at) +% (second_step <<% second_step_at) +% tail
 }
 
 // Returns the links of the edge's next cell and its remaining one. The three steps go around in a
 // circle, so they add up to 0, and the three links add up to three tails.
 inline fn other_links(link: Link, first_step: Int, second_step: Int, tail: Int) -> (Link, Link) {
+  spec third_step = -(first_step + second_step)
+
+  claim if are_steps(first_step, second_step)
+      and is_tail(tail)
+      and link == exact_link(first_step, second_step, tail) {
+    result.0 == exact_link(second_step, third_step, tail)
+      and result.1 == exact_link(third_step, first_step, tail)
+  }
+
   next = link_of(second_step, -(first_step + second_step), tail)
   (next, 3 * tail -% link -% next)
 }
@@ -46,17 +61,47 @@ inline fn steps_of(link: Link) -> (Int, Int) {
   (first, (link <<% (64 - first_step_at)) >> (64 - first_step_at + second_step_at))
 }
 
+// Whether a link can hold the steps of any edge, and a u32 any cell.
+pub fn can_peel(layout: Layout) -> Bool {
+  layout.graph_size() < if layout is :sections(_) { reach } else { 1 << 32 }
+}
+
 // The edges that haven't been peeled, as a sum of links for each cell.
-pub type Graph { layout: Layout, sums: List<Link>, edge_count: Int = 0 }
+pub type Graph {
+  pub readonly layout: Layout,
+  pub readonly equations: ProofOnly<List<Equation>> = proof_only([]),
+  sums: List<Link>,
+  edge_count: Int = 0,
+}
+  claim can_peel(@layout) and are_sums(@sums, @equations, @layout)
+  claim @edge_count == @equations.size
 
 pub inline fn Graph.new(layout: Layout) -> Graph {
+  require can_peel(layout)
+  claim result.layout == layout and result.equations.size == 0
+
   Graph { layout, sums: List.filled(layout.graph_size(), 0) }
 }
 
 // Adds some of a lane's edges.
 pub inline fn Graph.add(edit self, edges: [Edge], lane: Lane) {
-  for edge in edges {
-    add_links(edit @sums, places_of(hash_of(edge, lane), @layout), wanted_answer(edge), 1)
+  claim @layout == old @layout
+  claim every equation: Equation {
+    @equations.count_of(equation)
+      == (old @equations).count_of(equation) + copies_in(edges, lane, equation)
+  }
+
+  for at, edge in edges {
+    invariant are_sums(@sums, @equations, @layout) and @equations.size == @edge_count + at
+    invariant every equation: Equation {
+      @equations.count_of(equation)
+        == (old @equations).count_of(equation) + copies_in(edges[..at], lane, equation)
+    }
+
+    spec before = @sums
+    add_links(edit @sums, @layout, hash_of(edge, lane), wanted_answer(edge), 1)
+    proof adding_keeps_sums(before, @sums, @equations, equation_of(edge, lane), @layout)
+    @equations = proof_only(@equations + [equation_of(edge, lane)])
   }
 
   @edge_count += edges.size
@@ -64,17 +109,42 @@ pub inline fn Graph.add(edit self, edges: [Edge], lane: Lane) {
 
 // Takes away one copy of each of some edges that were added.
 pub inline fn Graph.remove(edit self, edges: [Edge], lane: Lane) {
-  for edge in edges {
-    add_links(edit @sums, places_of(hash_of(edge, lane), @layout), wanted_answer(edge), -1)
+  proved require every equation: Equation {
+    copies_in(edges, lane, equation) <= @equations.count_of(equation)
+  }
+
+  claim @layout == old @layout
+  claim every equation: Equation {
+    @equations.count_of(equation)
+      == (old @equations).count_of(equation) - copies_in(edges, lane, equation)
+  }
+
+  for at, edge in edges {
+    invariant are_sums(@sums, @equations, @layout) and @equations.size == @edge_count - at
+    invariant every equation: Equation {
+      @equations.count_of(equation)
+        == (old @equations).count_of(equation) - copies_in(edges[..at], lane, equation)
+    }
+
+    spec (before, gone) = (@sums, equation_of(edge, lane))
+    prove edges[..at].count_of(edge) < edges.count_of(edge) by {
+      prove edges == edges[..at] + [edge] + edges[at + 1..]
+    }
+
+    prove @equations.count_of(gone) > 0
+    add_links(edit @sums, @layout, hash_of(edge, lane), wanted_answer(edge), -1)
+    proof removing_keeps_sums(before, @sums, @equations, gone, @layout)
+    @equations = proof_only(minus(@equations, gone))
   }
 
   @edge_count -= edges.size
 }
 
-inline fn add_links(edit sums: [Link], cells: (Size, Size, Size), wanted: Cell, times: Int) {
-  require cells.0 < cells.1 < cells.2 < cells.0 + reach
+inline fn add_links(edit sums: [Link], layout: Layout, hash: u64, wanted: Cell, times: Int) {
+  proved require can_peel(layout), sums.size == layout.graph_size(), times is 1 | -1
+  claim is_shifted(old sums, sums, Equation { hash, wanted }, layout, times)
 
-  (a, b, c) = cells
+  (a, b, c) = places_of(hash, layout)
   tail = (Int(wanted) << wanted_at) + 1
   link = link_of(b - a, c - b, tail)
   (b_link, c_link) = other_links(link, b - a, c - b, tail)

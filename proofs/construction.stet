@@ -63,3 +63,9 @@ proof fn a_clash_is_a_disagreement(buckets: Buckets, lane: Lane, range: Size, ed
     }
   }
 }
+
+// How many copies of an equation a lane has, once `repeats` are taken away.
+spec fn copies_kept(buckets: Buckets, lane: Lane, repeats: [Edge], equation: Equation) -> Int {
+  if lane_of(equation.hash) != lane { return 0 }
+  buckets.equations.count_of(equation) - copies_in(repeats, lane, equation)
+}
