@@ -4,7 +4,7 @@
 // right. So the edge is set aside, or peeled, which may leave other cells with only one edge. If
 // every edge comes off like this, filling their cells in the reverse order satisfies them all.
 
-part proofs/links
+part proofs/links, proofs/peeling
 
 import ./cells { Cell, Lane }
 import ./edges { Edge, Equation, Layout, copies_in, equation_of, hash_of, places_of, wanted_answer }
@@ -27,6 +27,8 @@ const count_mask = (1 << wanted_at) - 1
 
 // An edge's cells have to be closer together than this.
 const reach = 1 << 21
+
+inline fn count_in(sum: Link) -> Int { sum & count_mask }
 
 // The answer and the count, which are the same in all three of an edge's links.
 inline fn tail_of(link: Link) -> Int { link & ((1 << second_step_at) - 1) }
@@ -59,6 +61,25 @@ inline fn steps_of(link: Link) -> (Int, Int) {
   // A negative second step has borrowed from the first, so the first is rounded to the nearest.
   first = (link +% (1 << (first_step_at - 1))) >> first_step_at
   (first, (link <<% (64 - first_step_at)) >> (64 - first_step_at + second_step_at))
+}
+
+// Some edges that peeling can't get past. Either no cell has just one of them, or one cell has more
+// than it can count.
+pub spec fn is_knot(knot: [Equation], layout: Layout) -> Bool {
+  (knot.size > 0 and every cell in 0..layout.graph_size() { degree(knot, layout, cell) != 1 })
+    or any cell in 0..layout.graph_size() { degree(knot, layout, cell) > count_mask }
+}
+
+pub spec data Group { equations: List<Equation> }
+
+pub spec fn is_part(part: [Equation], whole: [Equation]) -> Bool {
+  every equation: Equation { part.count_of(equation) <= whole.count_of(equation) }
+}
+
+pub spec fn has_knot(equations: [Equation], layout: Layout) -> Bool {
+  any group: Group {
+    is_part(group.equations, equations) and is_knot(group.equations, layout)
+  }
 }
 
 // Whether a link can hold the steps of any edge, and a u32 any cell.
@@ -156,49 +177,139 @@ inline fn add_links(edit sums: [Link], layout: Layout, hash: u64, wanted: Cell, 
 // Returns a value for each cell, or none if peeling stalls, as it always does if two edges have the
 // same three cells.
 pub fn Graph.solve(take self) -> List<u8>? {
+  claim if result is none { has_knot(@equations, @layout) }
+
+  spec (equations, layout) = (@equations, @layout)
   var sums = take @sums
-  order = try peel(edit sums, @edge_count)
+  order = try peel(edit sums, @edge_count, proof_only(equations), proof_only(layout))
   fill(sums, order)
+}
+
+// Cells that have come to have one edge, which happens to each at most once.
+type Queue { slots: List<u32>, end: Size = 0 }
+  claim @end < @slots.size <= 1 << 32
+  claim are_distinct(@slots[..@end]) and every cell in @slots[..@end] { cell < @slots.size - 1 }
+
+spec fn Queue.cells(self) -> [u32] { @slots[..@end] }
+
+// Whether a cell joins is hard to predict, so each is written just past the end, and the end only
+// moves if the cell belongs there.
+inline fn Queue.offer(edit self, cell: Int, sum: Link) {
+  spec joins = count_in(sum) == 1
+
+  proved require 0 <= cell < @slots.size - 1, not (joins and is_among(cell, @cells()))
+  claim @slots.size == (old @slots).size
+  claim @cells() == (old self).cells() + if joins { [u32(cell)] } else { [] }
+
+  proof if joins { there_is_room(@cells(), u32(cell), @slots.size - 1) }
+  @slots[@end] = u32(cell)
+  @end += Int(count_in(sum) == 1)
 }
 
 // Returns the cells in the order that they came to have one edge. Each is left with the link of the
 // edge that was peeled from it, or with 0 if that edge was peeled from another of its cells first.
-simd fn peel(edit sums: [Link], edge_count: Size) -> List<u32>? {
+simd fn peel(
+  edit sums: [Link],
+  edge_count: Size,
+  equations: ProofOnly<List<Equation>>,
+  layout: ProofOnly<Layout>,
+) -> List<u32>? {
   require sums.size < 1 << 32
+  proved require can_peel(layout), are_sums(sums, equations, layout), edge_count == equations.size
+  claim never panics
+  claim terminates
+  claim if result is some(order) {
+    is_peeled(equations, layout, sums, order, [])
+  } else {
+    has_knot(equations, layout)
+  }
 
-  // A cell joins the queue when its count is 1, which happens at most once. That's hard to predict,
-  // so each cell is written just past the end, and the end only moves if the cell belongs there.
-  var queue = List.filled(sums.size + 1, u32(0)), end = 0, links = 0
+  var queue = Queue { slots: List.filled(sums.size + 1, u32(0)) }, links = 0
   for cell, sum in sums {
-    queue[end] = u32(cell)
-    end += Int((sum & count_mask) == 1)
-    links += sum & count_mask
+    invariant queue.slots.size == sums.size + 1 and links == counted(sums[..cell])
+    invariant every queued in queue.cells() { queued < cell and count_in(sums[queued]) == 1 }
+    invariant every other in 0..cell {
+      count_in(sums[other]) != 1 or is_among(other, queue.cells())
+    }
+
+    queue.offer(cell, sum)
+    links += count_in(sum)
   }
 
   // A count has overflowed. The average is under 3, so that takes words that were crafted for it.
+  proof a_crowd_is_noticed(sums, equations, layout)
   if links != 3 * edge_count { return none }
 
   var next = 0, peeled = 0
-  while next < end {
-    // If the link is 0, so are its steps, and all of this changes nothing. That saves a branch.
-    a = Int(queue[next])
-    link = sums[a]
-    (a_to_b, b_to_c) = steps_of(link)
-    (b_link, c_link) = other_links(link, a_to_b, b_to_c, tail_of(link))
-    for (cell, gone) in [(a + a_to_b, b_link), (a + a_to_b + b_to_c, c_link)] {
-      left = sums[cell] -% gone
-      sums[cell] = left
-      queue[end] = u32(cell)
-      end += Int((left & count_mask) == 1)
-    }
+  spec var left = equations
+  proof peeling_starts(equations, layout, sums, queue.cells())
+  while next < queue.end {
+    invariant queue.slots.size == sums.size + 1 and 0 <= next <= queue.end
+    invariant peeled == edge_count - left.size and peeled <= next
+    invariant is_peeling(equations, layout, sums, queue.cells(), next, left)
+    decreases sums.size - next
 
-    peeled += link & 1
+    a = Int(queue.slots[next])
+    spec (earlier_sums, earlier_queue, gone) = (sums, queue.cells(), edge_at(left, layout, a))
+    proof a_step_is_safe(equations, layout, sums, queue.cells(), next, left)
+    peeled += peel_from(a, edit sums, edit queue, proof_only(gone), layout)
+    proof a_step_keeps_peeling(
+      equations,
+      layout,
+      earlier_sums,
+      sums,
+      earlier_queue,
+      queue.cells(),
+      next,
+      left,
+    )
+    spec left = if gone is some(equation) { minus(left, equation) } else { left }
     next += 1
   }
 
+  proof peeling_ends(equations, layout, sums, queue.cells(), left)
   if peeled < edge_count { return none }
-  queue.truncate(end)
-  queue
+  var order = take queue.slots
+  order.truncate(next)
+  order
+}
+
+// Takes cell a's edge out of its other two cells. Returns 1, or 0 if `a` has no edge left.
+inline fn peel_from(
+  a: Size,
+  edit sums: [Link],
+  edit queue: Queue,
+  gone: ProofOnly<Equation?>,
+  layout: ProofOnly<Layout>,
+) -> Int {
+  proved require can_peel(layout),
+    sums.size == layout.graph_size(),
+    queue.slots.size == sums.size + 1
+  proved require can_step(a, sums, queue.cells(), gone, layout)
+  claim queue.slots.size == sums.size + 1 and result == Int(gone is not none)
+  claim is_step(a, old sums, sums, (old queue).cells(), queue.cells(), gone, layout)
+
+  // If the link is 0, so are its steps, and all of this changes nothing. That saves a branch.
+  link = sums[a]
+  proof if gone is some(equation) { a_link_leads_on(equation, layout, a, link) }
+  (a_to_b, b_to_c) = steps_of(link)
+  (b_link, c_link) = other_links(link, a_to_b, b_to_c, tail_of(link))
+  take_link(a + a_to_b, b_link, edit sums, edit queue)
+  take_link(a + a_to_b + b_to_c, c_link, edit sums, edit queue)
+  link & 1
+}
+
+inline fn take_link(cell: Int, link: Link, edit sums: [Link], edit queue: Queue) {
+  proved require 0 <= cell < sums.size, queue.slots.size == sums.size + 1
+  proved require not (count_in(sums[cell] -% link) == 1 and is_among(cell, queue.cells()))
+  claim queue.slots.size == sums.size + 1
+  claim sums == (old sums).with_item_at(cell, (old sums)[cell] -% link)
+  claim queue.cells()
+    == (old queue).cells() + if count_in(sums[cell]) == 1 { [u32(cell)] } else { [] }
+
+  left = sums[cell] -% link
+  sums[cell] = left
+  queue.offer(cell, left)
 }
 
 simd fn fill(sums: [Link], order: [u32]) -> List<u8> {
