@@ -70,6 +70,17 @@ pub spec fn is_knot(knot: [Equation], layout: Layout) -> Bool {
     or any cell in 0..layout.graph_size() { degree(knot, layout, cell) > count_mask }
 }
 
+// Whether an equation's three cells XOR to its answer.
+pub spec fn satisfies(values: [u8], equation: Equation, layout: Layout) -> Bool {
+  (a, b, c) = places(equation, layout)
+  values.size == layout.graph_size() and values[a] ^ values[b] ^ values[c] == equation.wanted
+}
+
+pub spec fn solves(values: [u8], equations: [Equation], layout: Layout) -> Bool {
+  values.size == layout.graph_size()
+    and every equation in equations { satisfies(values, equation, layout) }
+}
+
 pub spec data Group { equations: List<Equation> }
 
 pub spec fn is_part(part: [Equation], whole: [Equation]) -> Bool {
@@ -177,12 +188,16 @@ inline fn add_links(edit sums: [Link], layout: Layout, hash: u64, wanted: Cell, 
 // Returns a value for each cell, or none if peeling stalls, as it always does if two edges have the
 // same three cells.
 pub fn Graph.solve(take self) -> List<u8>? {
-  claim if result is none { has_knot(@equations, @layout) }
+  claim if result is some(values) {
+    solves(values, @equations, @layout)
+  } else {
+    has_knot(@equations, @layout)
+  }
 
   spec (equations, layout) = (@equations, @layout)
   var sums = take @sums
   order = try peel(edit sums, @edge_count, proof_only(equations), proof_only(layout))
-  fill(sums, order)
+  fill(sums, order, proof_only(equations), proof_only(layout))
 }
 
 // Cells that have come to have one edge, which happens to each at most once.
@@ -312,13 +327,35 @@ inline fn take_link(cell: Int, link: Link, edit sums: [Link], edit queue: Queue)
   queue.offer(cell, left)
 }
 
-simd fn fill(sums: [Link], order: [u32]) -> List<u8> {
+simd fn fill(
+  sums: [Link],
+  order: [u32],
+  equations: ProofOnly<List<Equation>>,
+  layout: ProofOnly<Layout>,
+) -> List<u8> {
+  proved require can_peel(layout),
+    sums.size == layout.graph_size(),
+    is_peeled(equations, layout, sums, order, [])
+  claim never panics
+  claim solves(result, equations, layout)
+
   var values = List.filled(sums.size, u8(0))
-  for a in reverse order {
+  for at, a in reverse order {
+    // An edge is satisfied once none of its cells is still to be filled.
+    invariant values.size == sums.size and every equation in equations {
+      touches_any(equation, layout, order[..at]) or satisfies(values, equation, layout)
+    }
+
+    spec earlier = values
     link = sums[a]
     (a_to_b, b_to_c) = steps_of(link)
     b = a + a_to_b
     values[a] = values[b] ^ values[b + b_to_c] ^ u8((link >> wanted_at) & 7)
+    prove every equation in equations {
+      touches_any(equation, layout, order[..at]) or satisfies(values, equation, layout)
+    } by {
+      filling_a_cell(equation, layout, sums, order, at, earlier, values)
+    }
   }
 
   values
