@@ -3,11 +3,12 @@
 part proofs/construction
 
 import ./buckets { Buckets }
-import ./cells { Cells, Lane, lane_count }
+import ./cells { Cells, Lane, cell_in, lane_count }
 import ./edges {
-  Edge, Equation, Lanes, Layout, SectionSize, copies_in, edge_of, equation_of, lane_of,
+  Edge, Equation, Lanes, Layout, SectionSize, cells_of, copies_in, edge_of, equation_of, is_met,
+  lane_of,
 }
-import ./peel { Graph, can_peel }
+import ./peel { Graph, can_peel, places, satisfies, solves }
 import ./repeats { Clash, Finder, extra_copies, has_clash, is_clash, joined }
 
 // From here up, lanes take fewer cells than sections.
@@ -109,19 +110,30 @@ fn repeats_in_lane(buckets: Buckets, lane: Lane) -> List<Edge> fails Clash {
 pub fn solve(buckets: Buckets, repeats: [List<Edge>], layout: Layout) -> Cells? {
   proved require can_peel(layout), repeats.size == lane_count
   proved require every lane, edges in repeats { are_spare(edges, lane, buckets.equations) }
-  claim if result is some(cells) { cells.count == layout.cell_count() }
+  claim if result is some(cells) {
+    cells.count == layout.cell_count()
+      and every equation in buckets.equations { is_met(equation, layout, cells) }
+  }
 
   match layout {
-    :sections(section_size) => Cells.of(try solve_sections(buckets, repeats, section_size))
-    :lanes(lanes) => {
-      var columns = List<List<u8>>()
-      for column in take buckets.map_lanes(
-        lane => solve_lane(buckets, lane, repeats[lane], lanes)
-      ) {
-        columns.push(try column)
+    :sections(section_size) => {
+      values = try solve_sections(buckets, repeats, section_size)
+      cells = Cells.of(values)
+      prove every equation in buckets.equations { is_met(equation, layout, cells) } by {
+        sections_are_read_back(equation, section_size, values, cells)
       }
 
-      Cells.of_lanes(lanes.row_count(), columns)
+      cells
+    }
+
+    :lanes(lanes) => {
+      columns = try solve_lanes(buckets, repeats, lanes)
+      cells = Cells.of_lanes(lanes.row_count(), columns)
+      prove every equation in buckets.equations { is_met(equation, layout, cells) } by {
+        lanes_are_read_back(equation, lanes, columns[lane_of(equation.hash)], cells)
+      }
+
+      cells
     }
   }
 }
@@ -129,17 +141,61 @@ pub fn solve(buckets: Buckets, repeats: [List<Edge>], layout: Layout) -> Cells? 
 simd fn solve_sections(buckets: Buckets, repeats: [List<Edge>], size: SectionSize) -> List<u8>? {
   proved require can_peel(:sections(size)), repeats.size == lane_count
   proved require every lane, edges in repeats { are_spare(edges, lane, buckets.equations) }
+  claim if result is some(values) { solves(values, buckets.equations, :sections(size)) }
 
   var graph = Graph(:sections(size))
-  for lane in 0..lane_count { add_lane(edit graph, buckets, lane, repeats[lane]) }
+  for lane in 0..lane_count {
+    invariant graph.layout == :sections(size)
+    invariant every equation: Equation {
+      graph.equations.count_of(equation)
+        == if lane_of(equation.hash) < lane {
+          copies_kept(buckets, lane_of(equation.hash), repeats[lane_of(equation.hash)], equation)
+        } else {
+          0
+        }
+    }
+
+    add_lane(edit graph, buckets, lane, repeats[lane])
+  }
+
+  prove every equation in buckets.equations { graph.equations.has(equation) } by {
+    count_of_positive(buckets.equations, equation)
+    prove graph.equations.count_of(equation) > 0
+  }
+
   graph.solve()
+}
+
+// Returns a column of values for each lane.
+fn solve_lanes(buckets: Buckets, repeats: [List<Edge>], lanes: Lanes) -> List<List<u8>>? {
+  proved require can_peel(:lanes(lanes)), repeats.size == lane_count
+  proved require every lane, edges in repeats { are_spare(edges, lane, buckets.equations) }
+  claim if result is some(columns) {
+    columns.size == lane_count
+      and every lane, column in columns { solves_lane(column, lane, buckets.equations, lanes) }
+  }
+
+  var columns = List<List<u8>>()
+  for column in take buckets.map_lanes(lane => solve_lane(buckets, lane, repeats[lane], lanes)) {
+    columns.push(try column)
+  }
+
+  columns
 }
 
 simd fn solve_lane(buckets: Buckets, lane: Lane, repeats: [Edge], lanes: Lanes) -> List<u8>? {
   proved require can_peel(:lanes(lanes)), are_spare(repeats, lane, buckets.equations)
+  claim if result is some(column) { solves_lane(column, lane, buckets.equations, lanes) }
 
   var graph = Graph(:lanes(lanes))
   add_lane(edit graph, buckets, lane, repeats)
+  prove every equation in buckets.equations {
+    lane_of(equation.hash) != lane or graph.equations.has(equation)
+  } by {
+    count_of_positive(buckets.equations, equation)
+    prove lane_of(equation.hash) != lane or graph.equations.count_of(equation) > 0
+  }
+
   graph.solve()
 }
 

@@ -63,6 +63,27 @@ inline fn steps_of(link: Link) -> (Int, Int) {
   (first, (link <<% (64 - first_step_at)) >> (64 - first_step_at + second_step_at))
 }
 
+// An edge's cells. The proofs need to know no more about them than this.
+pub spec fn places(equation: Equation, layout: Layout) -> (Int, Int, Int) {
+  opaque
+
+  claim 0 <= result.0 < result.1 < result.2 < layout.graph_size()
+  claim if can_peel(layout) { result.2 - result.0 < reach }
+
+  (a, b, c) = places_of(equation.hash, layout)
+  (a, b, c)
+}
+
+pub spec fn touches(equation: Equation, layout: Layout, cell: Int) -> Bool {
+  (a, b, c) = places(equation, layout)
+  cell == a or cell == b or cell == c
+}
+
+// How many edges a cell has.
+pub spec fn degree(equations: [Equation], layout: Layout, cell: Int) -> Int {
+  equations.count(equation => touches(equation, layout, cell))
+}
+
 // Some edges that peeling can't get past. Either no cell has just one of them, or one cell has more
 // than it can count.
 pub spec fn is_knot(knot: [Equation], layout: Layout) -> Bool {

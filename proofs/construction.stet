@@ -69,3 +69,47 @@ spec fn copies_kept(buckets: Buckets, lane: Lane, repeats: [Edge], equation: Equ
   if lane_of(equation.hash) != lane { return 0 }
   buckets.equations.count_of(equation) - copies_in(repeats, lane, equation)
 }
+
+spec fn solves_lane(column: [u8], lane: Lane, equations: [Equation], lanes: Lanes) -> Bool {
+  column.size == lanes.row_count() and every equation in equations {
+    lane_of(equation.hash) != lane or satisfies(column, equation, :lanes(lanes))
+  }
+}
+
+proof fn low_bits_xor(a: u8, b: u8, c: u8, wanted: u8) {
+  require a ^ b ^ c == wanted, wanted < 8
+  claim (a & 7) ^ (b & 7) ^ (c & 7) == wanted by bits
+}
+
+proof fn sections_are_read_back(equation: Equation, size: SectionSize, values: [u8], cells: Cells) {
+  require satisfies(values, equation, :sections(size)), cells.count == values.size
+  require every at, value in values { cells.get(at) == value & 7 }
+  claim is_met(equation, :sections(size), cells)
+
+  unfold is_met(equation, :sections(size), cells)
+  (a, b, c) = cells_of(equation.hash, size)
+  prove places(equation, :sections(size)) == (a, b, c) by {
+    unfold places(equation, :sections(size))
+  }
+
+  prove cells.get(a) == values[a] & 7
+    and cells.get(b) == values[b] & 7
+    and cells.get(c) == values[c] & 7
+  low_bits_xor(values[a], values[b], values[c], equation.wanted)
+}
+
+proof fn lanes_are_read_back(equation: Equation, lanes: Lanes, column: [u8], cells: Cells) {
+  require satisfies(column, equation, :lanes(lanes)), cells.count == lane_count * column.size
+  require every row, value in column {
+    cell_in(cells.row(row), lane_of(equation.hash)) == value & 7
+  }
+
+  claim is_met(equation, :lanes(lanes), cells)
+
+  unfold is_met(equation, :lanes(lanes), cells)
+  unfold places(equation, :lanes(lanes))
+  (a, b, c) = places(equation, :lanes(lanes))
+  lane = lane_of(equation.hash)
+  prove cell_in(cells.row(a) ^ cells.row(b) ^ cells.row(c), lane)
+    == cell_in(cells.row(a), lane) ^ cell_in(cells.row(b), lane) ^ cell_in(cells.row(c), lane)
+}

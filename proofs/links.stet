@@ -1,26 +1,6 @@
 // What a graph's sums mean, and why adding or removing an edge keeps them right.
 part of peel
 
-// An edge's cells. The proofs need to know no more about them than this.
-spec fn places(equation: Equation, layout: Layout) -> (Int, Int, Int) {
-  opaque
-
-  claim 0 <= result.0 < result.1 < result.2 < layout.graph_size()
-  claim if can_peel(layout) { result.2 - result.0 < reach }
-
-  (a, b, c) = places_of(equation.hash, layout)
-  (a, b, c)
-}
-
-spec fn touches(equation: Equation, layout: Layout, cell: Int) -> Bool {
-  (a, b, c) = places(equation, layout)
-  cell == a or cell == b or cell == c
-}
-
-spec fn degree(equations: [Equation], layout: Layout, cell: Int) -> Int {
-  equations.count(equation => touches(equation, layout, cell))
-}
-
 spec fn are_steps(first: Int, second: Int) -> Bool {
   -reach < first < reach and -reach < second < reach and -reach < first + second < reach
 }
