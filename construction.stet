@@ -5,8 +5,8 @@ part proofs/construction
 import ./buckets { Buckets }
 import ./cells { Cells, Lane, cell_in, lane_count }
 import ./edges {
-  Edge, Equation, Lanes, Layout, SectionSize, cells_of, copies_in, edge_of, equation_of, is_met,
-  lane_of,
+  Edge, Equation, Lanes, Layout, SectionSize, cells_of, copies_in, distinct, edge_of, equation_of,
+  is_met, lane_of,
 }
 import ./peel { Graph, can_peel, places, satisfies, solves }
 import ./repeats { Clash, Finder, extra_copies, has_clash, is_clash, joined }
@@ -79,6 +79,21 @@ pub fn repeats_in(buckets: Buckets) -> List<List<Edge>> fails Clash {
   }
 
   buckets.map_lanes(lane => repeats_in_lane(buckets, lane))
+}
+
+// Returns how many different edges are left when the repeats are taken from `edge_count`.
+pub fn count_without(
+  repeats: [List<Edge>],
+  edge_count: Size,
+  equations: ProofOnly<List<Equation>>,
+) -> Size {
+  proved require repeats.size == lane_count, edge_count == equations.size
+  proved require every lane, edges in repeats { are_repeats(edges, lane, equations) }
+  claim never panics
+  claim result == distinct(equations).size
+
+  proof the_repeats_are_the_rest(repeats, equations)
+  edge_count - repeats.sum(in_lane => in_lane.size)
 }
 
 fn repeats_in_lane(buckets: Buckets, lane: Lane) -> List<Edge> fails Clash {

@@ -62,6 +62,19 @@ pub fn hash_of(edge: Edge, lane: Lane) -> u64 { (edge & ~u64(7)) | u64(lane) }
 
 pub fn wanted_answer(edge: Edge) -> Cell { u8(edge & 7) }
 
+// The first copy of each equation.
+pub spec fn distinct(equations: [Equation]) -> [Equation] {
+  decreases equations.size
+  claim result.size <= equations.size
+  claim every equation: Equation {
+    result.count_of(equation) == min(equations.count_of(equation), 1)
+  }
+
+  latest = equations.last() else return []
+  earlier = equations[..equations.size - 1]
+  if earlier.count_of(latest) > 0 { distinct(earlier) } else { distinct(earlier) + [latest] }
+}
+
 // How many of a lane's edges stand for this equation.
 pub spec fn copies_in(edges: [Edge], lane: Lane, equation: Equation) -> Int {
   if lane_of(equation.hash) == lane {

@@ -8,12 +8,12 @@
 
 pub module
 
-part saving
+part saving, proofs/stress
 
-import ./buckets { Buckets }
+import ./buckets { Buckets, equations_of }
 import ./cells { Cells }
 import ./construction
-import ./edges { Layout, answer }
+import ./edges { Layout, answer, distinct }
 import ./hashing { Hasher }
 
 // One of eight stress patterns. What each number means is up to you.
@@ -62,9 +62,18 @@ pub spec fn is_first_conflict(entries: [Entry], conflict: Conflict) -> Bool {
   }
 }
 
+// How many different words there are.
+pub spec fn word_count(entries: [Entry]) -> Int {
+  decreases entries.size
+
+  latest = entries.last() else return 0
+  earlier = entries[..entries.size - 1]
+  word_count(earlier) + Int(every entry in earlier { entry.word != latest.word })
+}
+
 // Whether this many bytes are at most four bits a word. A small table may have 36 bytes more.
-pub spec fn is_compact(bytes: Int, word_count: Int) -> Bool {
-  8 * (bytes - if word_count < 1000 { 36 } else { 0 }) <= 4 * word_count
+pub spec fn is_compact(bytes: Int, words: Int) -> Bool {
+  8 * (bytes - if words < 1000 { 36 } else { 0 }) <= 4 * words
 }
 
 // Returns a table that gives each entry's word its pattern. It tries up to `max_seeds` seeds, and
@@ -85,7 +94,7 @@ pub fn build(entries: [Entry], max_seeds: SeedCount = 64) -> Table fails BuildEr
     fails
   }
 
-  claim if succeeds { is_compact(result.save().size, entries.size) }
+  claim if succeeds { is_compact(result.save().size, word_count(entries)) }
 
   for seed in 0..max_seeds {
     invariant seed == 0 or agree(entries)
@@ -118,7 +127,7 @@ fn try_seed(entries: [Entry], seed: u32) -> Table? fails BuildError {
     fails :conflict(conflict) and is_first_conflict(entries, conflict)
   }
 
-  claim if succeeds and result is some(built) { is_compact(built.save().size, entries.size) }
+  claim if succeeds and result is some(built) { is_compact(built.save().size, word_count(entries)) }
 
   hasher = Hasher(:quick, seed)
   buckets = Buckets.of(entries, hasher)
@@ -128,7 +137,9 @@ fn try_seed(entries: [Entry], seed: u32) -> Table? fails BuildError {
     return none
   }
 
-  layout = construction.layout_for(entries.size - repeats.sum(in_lane => in_lane.size))
+  edge_count = construction.count_without(repeats, entries.size, buckets.equations)
+  layout = construction.layout_for(edge_count)
+  proof a_word_has_one_equation(entries, hasher)
   cells = try construction.solve(buckets, repeats, layout)
 
   // A table can't be mended once it's in a toy, so each one is tried on all of its words first.

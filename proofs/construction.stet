@@ -113,3 +113,54 @@ proof fn lanes_are_read_back(equation: Equation, lanes: Lanes, column: [u8], cel
   prove cell_in(cells.row(a) ^ cells.row(b) ^ cells.row(c), lane)
     == cell_in(cells.row(a), lane) ^ cell_in(cells.row(b), lane) ^ cell_in(cells.row(c), lane)
 }
+
+// The equations of the first `end` lanes' edges.
+spec fn equations_in(edges: [List<Edge>], end: Int) -> [Equation] {
+  require 0 <= end <= edges.size <= lane_count
+  decreases end
+  claim result.size == edges[..end].sum(in_lane => in_lane.size)
+
+  if end == 0 { return [] }
+  equations_in(edges, end - 1) + edges[end - 1].map(edge => equation_of(edge, end - 1))
+}
+
+proof fn each_copy_is_an_equation(edges: [Edge], lane: Lane, equation: Equation) {
+  decreases edges.size
+  claim edges.map(edge => equation_of(edge, lane)).count_of(equation)
+    == copies_in(edges, lane, equation)
+
+  if edges.last() is some(latest) {
+    each_copy_is_an_equation(edges[..edges.size - 1], lane, equation)
+    prove edges == edges[..edges.size - 1] + [latest]
+  }
+}
+
+proof fn an_equation_is_in_one_lane(edges: [List<Edge>], end: Int, equation: Equation) {
+  spec lane = lane_of(equation.hash)
+
+  require 0 <= end <= edges.size <= lane_count
+  decreases end
+
+  claim equations_in(edges, end).count_of(equation)
+    == if lane < end { copies_in(edges[lane], lane, equation) } else { 0 }
+
+  if end > 0 {
+    an_equation_is_in_one_lane(edges, end - 1, equation)
+    each_copy_is_an_equation(edges[end - 1], end - 1, equation)
+  }
+}
+
+proof fn the_repeats_are_the_rest(repeats: [List<Edge>], equations: [Equation]) {
+  require repeats.size == lane_count,
+    every lane, edges in repeats { are_repeats(edges, lane, equations) }
+  claim distinct(equations).size + repeats.sum(in_lane => in_lane.size) == equations.size
+
+  together = distinct(equations) + equations_in(repeats, lane_count)
+  prove every equation: Equation {
+    together.count_of(equation) == equations.count_of(equation)
+  } by {
+    an_equation_is_in_one_lane(repeats, lane_count, equation)
+  }
+
+  permutation_size(together, equations)
+}

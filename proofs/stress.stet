@@ -1,0 +1,20 @@
+// How the entries' words relate to the equations that construction sees.
+part of stress
+
+proof fn a_word_has_one_equation(entries: [Entry], hasher: Hasher) {
+  require agree(entries)
+  decreases entries.size
+  claim distinct(equations_of(entries, hasher)).size <= word_count(entries)
+
+  if entries.last() is some(latest) {
+    end = entries.size - 1
+    equations = equations_of(entries, hasher)
+    a_word_has_one_equation(entries[..end], hasher)
+    prove equations[..end] == equations_of(entries[..end], hasher)
+    prove every at in 0..end {
+      if entries[at].word == latest.word { equations[at] == equations[end] }
+    }
+
+    count_of_positive(equations[..end], equations[end])
+  }
+}
