@@ -38,6 +38,7 @@ pub type Buckets {
 }
   // Each equation's edge is in its own bucket, and nothing else is in any.
   claim are_sorted_into(@batches, @equations, @range_bits)
+  claim @equations.size <= 1 << 48
 
 // An equation for each entry, in the same order.
 pub spec fn equations_of(entries: [Entry], hasher: Hasher) -> [Equation] {

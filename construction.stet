@@ -8,7 +8,7 @@ import ./edges {
   Edge, Equation, Lanes, Layout, SectionSize, cells_of, copies_in, distinct, edge_of, equation_of,
   is_met, lane_of,
 }
-import ./peel { Graph, can_peel, places, satisfies, solves }
+import ./peel { Graph, a_part_is_no_larger, can_peel, places, satisfies, solves }
 import ./repeats { Clash, Finder, extra_copies, has_clash, is_clash, joined }
 
 // From here up, lanes take fewer cells than sections.
@@ -72,6 +72,7 @@ pub spec fn are_spare(edges: [Edge], lane: Lane, equations: [Equation]) -> Bool 
 
 // Returns every copy of an edge but one, in a list for each lane.
 pub fn repeats_in(buckets: Buckets) -> List<List<Edge>> fails Clash {
+  claim never panics
   claim fails == are_at_odds(buckets.equations)
   claim if succeeds {
     result.size == lane_count
@@ -97,6 +98,7 @@ pub fn count_without(
 }
 
 fn repeats_in_lane(buckets: Buckets, lane: Lane) -> List<Edge> fails Clash {
+  claim never panics
   claim if fails {
     are_at_odds(buckets.equations)
   } else {
@@ -125,6 +127,8 @@ fn repeats_in_lane(buckets: Buckets, lane: Lane) -> List<Edge> fails Clash {
 pub fn solve(buckets: Buckets, repeats: [List<Edge>], layout: Layout) -> Cells? {
   proved require can_peel(layout), repeats.size == lane_count
   proved require every lane, edges in repeats { are_spare(edges, lane, buckets.equations) }
+  claim never panics
+  claim terminates
   claim if result is some(cells) {
     cells.count == layout.cell_count()
       and every equation in buckets.equations { is_met(equation, layout, cells) }
@@ -156,6 +160,7 @@ pub fn solve(buckets: Buckets, repeats: [List<Edge>], layout: Layout) -> Cells? 
 simd fn solve_sections(buckets: Buckets, repeats: [List<Edge>], size: SectionSize) -> List<u8>? {
   proved require can_peel(:sections(size)), repeats.size == lane_count
   proved require every lane, edges in repeats { are_spare(edges, lane, buckets.equations) }
+  claim never panics
   claim if result is some(values) { solves(values, buckets.equations, :sections(size)) }
 
   var graph = Graph(:sections(size))
@@ -185,6 +190,7 @@ simd fn solve_sections(buckets: Buckets, repeats: [List<Edge>], size: SectionSiz
 fn solve_lanes(buckets: Buckets, repeats: [List<Edge>], lanes: Lanes) -> List<List<u8>>? {
   proved require can_peel(:lanes(lanes)), repeats.size == lane_count
   proved require every lane, edges in repeats { are_spare(edges, lane, buckets.equations) }
+  claim never panics
   claim if result is some(columns) {
     columns.size == lane_count
       and every lane, column in columns { solves_lane(column, lane, buckets.equations, lanes) }
@@ -200,6 +206,7 @@ fn solve_lanes(buckets: Buckets, repeats: [List<Edge>], lanes: Lanes) -> List<Li
 
 simd fn solve_lane(buckets: Buckets, lane: Lane, repeats: [Edge], lanes: Lanes) -> List<u8>? {
   proved require can_peel(:lanes(lanes)), are_spare(repeats, lane, buckets.equations)
+  claim never panics
   claim if result is some(column) { solves_lane(column, lane, buckets.equations, lanes) }
 
   var graph = Graph(:lanes(lanes))
@@ -217,6 +224,11 @@ simd fn solve_lane(buckets: Buckets, lane: Lane, repeats: [Edge], lanes: Lanes) 
 // It's quicker to add the repeats and take them away again than to pick them out of the buckets.
 inline fn add_lane(edit graph: Graph, buckets: Buckets, lane: Lane, repeats: [Edge]) {
   proved require are_spare(repeats, lane, buckets.equations)
+  proved require every equation: Equation {
+    graph.equations.count_of(equation)
+      <= if lane_of(equation.hash) == lane { 0 } else { buckets.equations.count_of(equation) }
+  }
+
   claim graph.layout == old graph.layout
   claim every equation: Equation {
     graph.equations.count_of(equation)
@@ -230,13 +242,16 @@ inline fn add_lane(edit graph: Graph, buckets: Buckets, lane: Lane, repeats: [Ed
         == (old graph.equations).count_of(equation) + copies_before(buckets, lane, range, equation)
     }
 
-    add_bucket(edit graph, buckets.parts(lane, range), lane)
+    parts = buckets.parts(lane, range)
+    proof the_graph_has_room(graph.equations, joined(parts), lane, buckets.equations)
+    add_bucket(edit graph, parts, lane)
   }
 
   graph.remove(repeats, lane)
 }
 
 inline fn add_bucket(edit graph: Graph, parts: [[Edge]], lane: Lane) {
+  proved require graph.equations.size + joined(parts).size <= 1 << 48
   claim graph.layout == old graph.layout
   claim every equation: Equation {
     graph.equations.count_of(equation)
@@ -244,6 +259,7 @@ inline fn add_bucket(edit graph: Graph, parts: [[Edge]], lane: Lane) {
   }
 
   for at, part in parts {
+    invariant graph.equations.size == (old graph.equations).size + joined(parts[..at]).size
     invariant graph.layout == old graph.layout
     invariant every equation: Equation {
       graph.equations.count_of(equation)
@@ -251,6 +267,7 @@ inline fn add_bucket(edit graph: Graph, parts: [[Edge]], lane: Lane) {
     }
 
     prove joined(parts[..at + 1]) == joined(parts[..at]) + part
+    prove joined(parts) == joined(parts[..at]) + part + joined(parts[at + 1..])
     graph.add(part, lane)
   }
 }

@@ -127,7 +127,7 @@ pub type Graph {
   edge_count: Int = 0,
 }
   claim can_peel(@layout) and are_sums(@sums, @equations, @layout)
-  claim @edge_count == @equations.size
+  claim @edge_count == @equations.size and @edge_count <= 1 << 48
 
 pub inline fn Graph.new(layout: Layout) -> Graph {
   require can_peel(layout)
@@ -138,7 +138,9 @@ pub inline fn Graph.new(layout: Layout) -> Graph {
 
 // Adds some of a lane's edges.
 pub inline fn Graph.add(edit self, edges: [Edge], lane: Lane) {
-  claim @layout == old @layout
+  proved require @equations.size + edges.size <= 1 << 48
+  claim never panics
+  claim @layout == old @layout and @equations.size == (old @equations).size + edges.size
   claim every equation: Equation {
     @equations.count_of(equation)
       == (old @equations).count_of(equation) + copies_in(edges, lane, equation)
@@ -209,6 +211,8 @@ inline fn add_links(edit sums: [Link], layout: Layout, hash: u64, wanted: Cell, 
 // Returns a value for each cell, or none if peeling stalls, as it always does if two edges have the
 // same three cells.
 pub fn Graph.solve(take self) -> List<u8>? {
+  claim never panics
+  claim terminates
   claim if result is some(values) {
     solves(values, @equations, @layout)
   } else {

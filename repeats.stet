@@ -54,6 +54,9 @@ pub spec fn joined(parts: [[Edge]]) -> [Edge] { parts.flat_map(part => part) }
 
 // Adds the repeats among the edges of `parts`.
 pub fn Finder.search(edit self, parts: [[Edge]]) fails Clash {
+  proved require joined(parts).size <= 1 << 48
+  claim never panics
+  claim terminates
   claim fails == has_clash(joined(parts))
   claim if succeeds {
     every edge: Edge {
@@ -61,7 +64,7 @@ pub fn Finder.search(edit self, parts: [[Edge]]) fails Clash {
     }
   }
 
-  if parts.sum(part => part.size) < fewest_for_a_round {
+  if size_of(parts) < fewest_for_a_round {
     @left.clear()
     for at, part in parts {
       invariant @left == joined(parts[..at])
@@ -82,6 +85,22 @@ pub fn Finder.search(edit self, parts: [[Edge]]) fails Clash {
 
   @left.sort()
   add_sorted_repeats(@left, edit @repeats)
+}
+
+inline fn size_of(parts: [[Edge]]) -> Size {
+  proved require joined(parts).size <= 1 << 48
+  claim never panics
+  claim result == joined(parts).size
+
+  var size = 0
+  for at, part in parts {
+    invariant size == joined(parts[..at]).size
+
+    prove joined(parts) == joined(parts[..at]) + part + joined(parts[at + 1..])
+    size += part.size
+  }
+
+  size
 }
 
 inline fn add_sorted_repeats(edges: [Edge], edit repeats: List<Edge>) fails Clash {
@@ -107,13 +126,16 @@ simd fn round(
   edit left: List<Edge>,
   edit repeats: List<Edge>,
 ) fails Clash {
+  proved require joined(parts).size <= 1 << 48
+  claim never panics
+  claim terminates
   claim if fails {
     has_clash(joined(parts))
   } else {
     is_reduced(joined(parts), old repeats, left, repeats)
   }
 
-  count = parts.sum(part => part.size)
+  count = size_of(parts)
   mask = min(4 << min(count, most_slots).bit_width(), most_slots) - 1
 
   // A slot is vacant while what's in it belongs in another.

@@ -25,6 +25,9 @@ pub data Entry { word: Str, pattern: Pattern }
 // A table records its seed in 32 bits.
 pub type SeedCount = Int where 1 <= it <= 1 << 32
 
+// The longest list that `build` takes. Its entries alone would fill 600 GB.
+pub const most_entries = construction.most_edges
+
 // A word that was given two different patterns, in the order that they came.
 pub data Conflict { word: Text, first: Pattern, second: Pattern }
 
@@ -79,6 +82,10 @@ pub spec fn is_compact(bytes: Int, words: Int) -> Bool {
 // Returns a table that gives each entry's word its pattern. It tries up to `max_seeds` seeds, and
 // most seeds work. An entry may be repeated, and the order of the entries makes no difference.
 pub fn build(entries: [Entry], max_seeds: SeedCount = 64) -> Table fails BuildError {
+  require entries.size <= most_entries
+  claim never panics
+  claim terminates
+
   claim if succeeds {
     every entry in entries { result.lookup(entry.word) == entry.pattern }
   }
@@ -118,6 +125,8 @@ pub fn Table.lookup(self, word: Str) -> Pattern {
 
 // Returns none if this seed doesn't work.
 fn try_seed(entries: [Entry], seed: u32) -> Table? fails BuildError {
+  require entries.size <= most_entries
+  claim never panics
   claim if succeeds and result is some(built) {
     every entry in entries { built.lookup(entry.word) == entry.pattern }
   }
@@ -142,7 +151,8 @@ fn try_seed(entries: [Entry], seed: u32) -> Table? fails BuildError {
   proof a_word_has_one_equation(entries, hasher)
   cells = try construction.solve(buckets, repeats, layout)
 
-  // A table can't be mended once it's in a toy, so each one is tried on all of its words first.
+  // This is proved to pass. But a table can't be mended once it's in a toy, so each one is still
+  // tried on all of its words first.
   if not buckets.are_answered(layout, cells) {
     panic("a bug in construction gave a word the wrong pattern")
   }

@@ -164,3 +164,18 @@ proof fn the_repeats_are_the_rest(repeats: [List<Edge>], equations: [Equation]) 
 
   permutation_size(together, equations)
 }
+
+proof fn the_graph_has_room(added: [Equation], edges: [Edge], lane: Lane, all: [Equation]) {
+  require every equation: Equation {
+    added.count_of(equation) + copies_in(edges, lane, equation) <= all.count_of(equation)
+  }
+
+  claim added.size + edges.size <= all.size
+
+  together = added + edges.map(edge => equation_of(edge, lane))
+  prove every equation: Equation { together.count_of(equation) <= all.count_of(equation) } by {
+    each_copy_is_an_equation(edges, lane, equation)
+  }
+
+  a_part_is_no_larger(together, all)
+}

@@ -105,3 +105,15 @@ proof fn removing_keeps_sums(
     minus_at(equations, gone, layout, cell)
   }
 }
+
+pub proof fn a_part_is_no_larger(part: [Equation], whole: [Equation]) {
+  require is_part(part, whole)
+  decreases part.size
+  claim part.size <= whole.size
+
+  if part.last() is some(latest) {
+    prove part == part[..part.size - 1] + [latest]
+    prove whole.count_of(latest) > 0
+    a_part_is_no_larger(part[..part.size - 1], minus(whole, latest))
+  }
+}
