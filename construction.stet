@@ -8,7 +8,10 @@ import ./edges {
   Edge, Equation, Lanes, Layout, SectionSize, cells_of, copies_in, distinct, edge_of, equation_of,
   is_met, lane_of,
 }
-import ./peel { Graph, a_part_is_no_larger, can_peel, places, satisfies, solves }
+import ./peel {
+  Graph, Group, a_part_is_no_larger, can_peel, degree, has_knot, is_knot, is_part, places,
+  satisfies, solves,
+}
 import ./repeats { Clash, Finder, extra_copies, has_clash, is_clash, joined }
 
 // From here up, lanes take fewer cells than sections.
@@ -70,14 +73,32 @@ pub spec fn are_spare(edges: [Edge], lane: Lane, equations: [Equation]) -> Bool 
   }
 }
 
+pub spec fn are_all_repeats(repeats: [List<Edge>], equations: [Equation]) -> Bool {
+  repeats.size == lane_count
+    and every lane, edges in repeats { are_repeats(edges, lane, equations) }
+}
+
+// Whether these equations are all in the same one of a layout's hypergraphs.
+pub spec fn share_a_graph(equations: [Equation], layout: Layout) -> Bool {
+  layout is :sections(_) or any lane in 0..lane_count {
+    every equation in equations { lane_of(equation.hash) == lane }
+  }
+}
+
+// Whether some of the equations make a knot, with no help from repeats.
+pub spec fn is_tangled(equations: [Equation], layout: Layout) -> Bool {
+  any group: Group {
+    is_part(group.equations, distinct(equations))
+      and share_a_graph(group.equations, layout)
+      and is_knot(group.equations, layout)
+  }
+}
+
 // Returns every copy of an edge but one, in a list for each lane.
 pub fn repeats_in(buckets: Buckets) -> List<List<Edge>> fails Clash {
   claim never panics
   claim fails == are_at_odds(buckets.equations)
-  claim if succeeds {
-    result.size == lane_count
-      and every lane, edges in result { are_repeats(edges, lane, buckets.equations) }
-  }
+  claim if succeeds { are_all_repeats(result, buckets.equations) }
 
   buckets.map_lanes(lane => repeats_in_lane(buckets, lane))
 }
@@ -88,8 +109,7 @@ pub fn count_without(
   edge_count: Size,
   equations: ProofOnly<List<Equation>>,
 ) -> Size {
-  proved require repeats.size == lane_count, edge_count == equations.size
-  proved require every lane, edges in repeats { are_repeats(edges, lane, equations) }
+  proved require are_all_repeats(repeats, equations), edge_count == equations.size
   claim never panics
   claim result == distinct(equations).size
 
@@ -134,6 +154,10 @@ pub fn solve(buckets: Buckets, repeats: [List<Edge>], layout: Layout) -> Cells? 
       and every equation in buckets.equations { is_met(equation, layout, cells) }
   }
 
+  claim if result is none and are_all_repeats(repeats, buckets.equations) {
+    is_tangled(buckets.equations, layout)
+  }
+
   match layout {
     :sections(section_size) => {
       values = try solve_sections(buckets, repeats, section_size)
@@ -162,6 +186,9 @@ simd fn solve_sections(buckets: Buckets, repeats: [List<Edge>], size: SectionSiz
   proved require every lane, edges in repeats { are_spare(edges, lane, buckets.equations) }
   claim never panics
   claim if result is some(values) { solves(values, buckets.equations, :sections(size)) }
+  claim if result is none and are_all_repeats(repeats, buckets.equations) {
+    is_tangled(buckets.equations, :sections(size))
+  }
 
   var graph = Graph(:sections(size))
   for lane in 0..lane_count {
@@ -183,6 +210,10 @@ simd fn solve_sections(buckets: Buckets, repeats: [List<Edge>], size: SectionSiz
     prove graph.equations.count_of(equation) > 0
   }
 
+  proof if are_all_repeats(repeats, buckets.equations) {
+    a_knot_is_a_tangle(graph.equations, buckets.equations, :sections(size), 0)
+  }
+
   graph.solve()
 }
 
@@ -194,6 +225,10 @@ fn solve_lanes(buckets: Buckets, repeats: [List<Edge>], lanes: Lanes) -> List<Li
   claim if result is some(columns) {
     columns.size == lane_count
       and every lane, column in columns { solves_lane(column, lane, buckets.equations, lanes) }
+  }
+
+  claim if result is none and are_all_repeats(repeats, buckets.equations) {
+    is_tangled(buckets.equations, :lanes(lanes))
   }
 
   var columns = List<List<u8>>()
@@ -208,6 +243,9 @@ simd fn solve_lane(buckets: Buckets, lane: Lane, repeats: [Edge], lanes: Lanes) 
   proved require can_peel(:lanes(lanes)), are_spare(repeats, lane, buckets.equations)
   claim never panics
   claim if result is some(column) { solves_lane(column, lane, buckets.equations, lanes) }
+  claim if result is none and are_repeats(repeats, lane, buckets.equations) {
+    is_tangled(buckets.equations, :lanes(lanes))
+  }
 
   var graph = Graph(:lanes(lanes))
   add_lane(edit graph, buckets, lane, repeats)
@@ -216,6 +254,10 @@ simd fn solve_lane(buckets: Buckets, lane: Lane, repeats: [Edge], lanes: Lanes) 
   } by {
     count_of_positive(buckets.equations, equation)
     prove lane_of(equation.hash) != lane or graph.equations.count_of(equation) > 0
+  }
+
+  proof if are_repeats(repeats, lane, buckets.equations) {
+    a_knot_is_a_tangle(graph.equations, buckets.equations, :lanes(lanes), lane)
   }
 
   graph.solve()

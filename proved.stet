@@ -1,7 +1,29 @@
-// Laws about saving and loading. This file is only here for its proofs, and users can't import it.
+// Laws about building, saving and loading. This file is only here for its proofs, and users can't
+// import it.
 import crc
 
-import ./stress { Table, load }
+import ./buckets { equations_of }
+import ./construction { layout_for }
+import ./edges { distinct }
+import ./hashing { Hasher }
+import ./peel { Group, a_part_is_no_larger, degree, is_knot, is_part, places }
+import ./stress { Entry, Table, is_unlucky, load }
+
+// One word can't make a knot. So `build` couldn't keep its claims by calling every seed unlucky.
+pub proof fn a_lone_word_is_never_unlucky(entry: Entry, seed: u32) {
+  claim not is_unlucky([entry], seed)
+
+  equations = distinct(equations_of([entry], Hasher(:quick, seed)))
+  layout = layout_for(equations.size)
+  prove every group: Group {
+    not (is_part(group.equations, equations) and is_knot(group.equations, layout))
+  } by {
+    a_part_is_no_larger(group.equations, equations)
+    if group.equations.first() is some(only) {
+      prove degree(group.equations, layout, places(only, layout).0) == 1
+    }
+  }
+}
 
 pub proof fn a_saved_table_loads_unchanged(toy: Table) { claim load(toy.save()) == toy }
 

@@ -74,6 +74,14 @@ pub spec fn word_count(entries: [Entry]) -> Int {
   word_count(earlier) + Int(every entry in earlier { entry.word != latest.word })
 }
 
+// Whether the words, as this seed hashes them, make a hypergraph that can't be peeled.
+pub spec fn is_unlucky(entries: [Entry], seed: u32) -> Bool {
+  require entries.size <= most_entries
+
+  equations = equations_of(entries, Hasher(:quick, seed))
+  construction.is_tangled(equations, construction.layout_for(distinct(equations).size))
+}
+
 // Whether this many bytes are at most four bits a word. A small table may have 36 bytes more.
 pub spec fn is_compact(bytes: Int, words: Int) -> Bool {
   8 * (bytes - if words < 1000 { 36 } else { 0 }) <= 4 * words
@@ -94,6 +102,11 @@ pub fn build(entries: [Entry], max_seeds: SeedCount = 64) -> Table fails BuildEr
   claim (fails :conflict(_)) == not agree(entries)
   claim if fails :conflict(conflict) { is_first_conflict(entries, conflict) }
 
+  // It only gives up when every one of its seeds is unlucky.
+  claim if fails :out_of_seeds(tried) {
+    tried == max_seeds and every seed in 0..max_seeds { is_unlucky(entries, u32(seed)) }
+  }
+
   // A contradiction is never settled silently in favor of one side.
   claim if any a in entries {
     any b in entries { a.word == b.word and a.pattern != b.pattern }
@@ -105,6 +118,7 @@ pub fn build(entries: [Entry], max_seeds: SeedCount = 64) -> Table fails BuildEr
 
   for seed in 0..max_seeds {
     invariant seed == 0 or agree(entries)
+    invariant every earlier in 0..seed { is_unlucky(entries, u32(earlier)) }
 
     if try_seed(entries, u32(seed)) is some(built) { return built }
   }
@@ -132,6 +146,7 @@ fn try_seed(entries: [Entry], seed: u32) -> Table? fails BuildError {
   }
 
   claim fails == not agree(entries)
+  claim if succeeds and result is none { is_unlucky(entries, seed) }
   claim if fails {
     fails :conflict(conflict) and is_first_conflict(entries, conflict)
   }
@@ -143,6 +158,10 @@ fn try_seed(entries: [Entry], seed: u32) -> Table? fails BuildError {
   repeats = construction.repeats_in(buckets) catch _ {
     // A clash is almost always one word with two patterns, but two words may share a hash.
     if first_conflict(entries) is some(conflict) { fail :conflict(conflict) }
+    proof construction.a_clash_is_a_tangle(
+      buckets.equations,
+      construction.layout_for(distinct(buckets.equations).size),
+    )
     return none
   }
 

@@ -151,8 +151,7 @@ proof fn an_equation_is_in_one_lane(edges: [List<Edge>], end: Int, equation: Equ
 }
 
 proof fn the_repeats_are_the_rest(repeats: [List<Edge>], equations: [Equation]) {
-  require repeats.size == lane_count,
-    every lane, edges in repeats { are_repeats(edges, lane, equations) }
+  require are_all_repeats(repeats, equations)
   claim distinct(equations).size + repeats.sum(in_lane => in_lane.size) == equations.size
 
   together = distinct(equations) + equations_in(repeats, lane_count)
@@ -178,4 +177,55 @@ proof fn the_graph_has_room(added: [Equation], edges: [Edge], lane: Lane, all: [
   }
 
   a_part_is_no_larger(together, all)
+}
+
+proof fn a_knot_is_a_tangle(kept: [Equation], all: [Equation], layout: Layout, lane: Lane) {
+  require every equation: Equation {
+    kept.count_of(equation)
+      <= if layout is :sections(_) or lane_of(equation.hash) == lane {
+        min(all.count_of(equation), 1)
+      } else {
+        0
+      }
+  }
+
+  claim if has_knot(kept, layout) { is_tangled(all, layout) }
+
+  prove every group: Group {
+    if is_part(group.equations, kept) and is_knot(group.equations, layout) {
+      is_tangled(all, layout)
+    }
+  } by {
+    prove is_part(group.equations, distinct(all))
+    prove every equation in group.equations {
+      layout is :sections(_) or lane_of(equation.hash) == lane
+    } by {
+      count_of_positive(group.equations, equation)
+    }
+
+    prove share_a_graph(group.equations, layout)
+  }
+}
+
+// Two equations with one hash have the same three cells, so they make a knot.
+pub proof fn a_clash_is_a_tangle(equations: [Equation], layout: Layout) {
+  require are_at_odds(equations)
+  claim is_tangled(equations, layout)
+
+  prove every a in equations {
+    every b in equations {
+      if a.hash == b.hash and a.wanted != b.wanted { is_tangled(equations, layout) }
+    }
+  } by {
+    pair = Group { equations: [a, b] }
+    count_of_positive(equations, a)
+    count_of_positive(equations, b)
+    unfold places(a, layout)
+    unfold places(b, layout)
+    prove places(a, layout) == places(b, layout)
+    prove is_knot(pair.equations, layout)
+    prove is_part(pair.equations, distinct(equations))
+    prove every equation in pair.equations { lane_of(equation.hash) == lane_of(a.hash) }
+    prove share_a_graph(pair.equations, layout)
+  }
 }
