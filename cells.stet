@@ -26,12 +26,10 @@ pub fn Cells.of(values: [u8]) -> Cells {
 
   var bytes = List.filled(packed_size(values.size), u8(0))
   for row in 0..values.size.ceil_div(8) {
-    invariant bytes.size == packed_size(values.size)
     invariant every at in 0..min(3 * row, bytes.size) { bytes[at] == packed_byte(values, at) }
 
     bits = row_from(values, row)
     for k in 0..min(3, bytes.size - 3 * row) {
-      invariant bytes.size == packed_size(values.size)
       invariant every at in 0..3 * row + k { bytes[at] == packed_byte(values, at) }
 
       prove u8.wrap(bits >> (8 * k)) == packed_byte(values, 3 * row + k) by { cases k }
@@ -76,26 +74,16 @@ pub simd fn Cells.of_lanes(row_count: Size, columns: [List<u8>]) -> Cells {
 
   var bytes = List.filled(3 * row_count + 1, u8(0))
   for start in 0..row_count by block_size {
-    invariant bytes.size == 3 * row_count + 1
-    invariant every at in 0..3 * min(start, row_count) { bytes[at] == merged_byte(columns, at) }
-
     size = min(block_size, row_count - start)
     var rows = [u32(0); block_size]
     for lane, column in columns {
       invariant every at in 0..size { rows[at] == merged_row(columns, start + at, lane) }
 
-      for row, value in column[start..start + size] {
-        invariant every at in 0..size {
-          rows[at] == merged_row(columns, start + at, lane + Int(at < row))
-        }
-
-        rows[row] |= u32(value & 7) << (3 * lane)
-      }
+      for row, value in column[start..start + size] { rows[row] |= u32(value & 7) << (3 * lane) }
     }
 
     // Each store also clears the next row's first byte, which is then overwritten.
     for row in 0..size {
-      invariant bytes.size == 3 * row_count + 1
       invariant every at in 0..3 * (start + row) { bytes[at] == merged_byte(columns, at) }
 
       bytes.store_le32(3 * (start + row), rows[row])

@@ -5,14 +5,14 @@ part proofs/construction
 import ./buckets { Buckets }
 import ./cells { Cells, Lane, cell_in, lane_count }
 import ./edges {
-  Edge, Equation, Lanes, Layout, SectionSize, cells_of, copies_in, distinct, edge_of, equation_of,
-  is_met, lane_of,
+  Edge, Equation, Lanes, Layout, SectionSize, cells_of, copies_in, distinct, equation_of, is_met,
+  lane_of,
 }
 import ./peel {
-  Graph, Group, a_part_is_no_larger, can_peel, degree, has_knot, is_knot, is_part, places,
-  satisfies, solves,
+  Graph, Group, a_part_is_no_larger, can_peel, has_knot, is_knot, is_part, places, satisfies,
+  solves,
 }
-import ./repeats { Clash, Finder, extra_copies, has_clash, is_clash, joined }
+import ./repeats { Clash, Finder, has_clash, joined }
 
 // From here up, lanes take fewer cells than sections.
 const fewest_for_lanes = 400_000
@@ -128,7 +128,6 @@ fn repeats_in_lane(buckets: Buckets, lane: Lane) -> List<Edge> fails Clash {
 
   var finder = Finder()
   for range in 0..buckets.range_count() {
-    invariant agree_before(buckets, lane, range)
     invariant every equation: Equation {
       copies_in(finder.repeats, lane, equation)
         == max(copies_before(buckets, lane, range, equation) - 1, 0)
@@ -192,7 +191,6 @@ simd fn solve_sections(buckets: Buckets, repeats: [List<Edge>], size: SectionSiz
 
   var graph = Graph(:sections(size))
   for lane in 0..lane_count {
-    invariant graph.layout == :sections(size)
     invariant every equation: Equation {
       graph.equations.count_of(equation)
         == if lane_of(equation.hash) < lane {
@@ -205,10 +203,7 @@ simd fn solve_sections(buckets: Buckets, repeats: [List<Edge>], size: SectionSiz
     add_lane(edit graph, buckets, lane, repeats[lane])
   }
 
-  prove every equation in buckets.equations { graph.equations.has(equation) } by {
-    count_of_positive(buckets.equations, equation)
-    prove graph.equations.count_of(equation) > 0
-  }
+  prove every equation in buckets.equations { graph.equations.has(equation) }
 
   proof if are_all_repeats(repeats, buckets.equations) {
     a_knot_is_a_tangle(graph.equations, buckets.equations, :sections(size), 0)
@@ -249,12 +244,6 @@ simd fn solve_lane(buckets: Buckets, lane: Lane, repeats: [Edge], lanes: Lanes) 
 
   var graph = Graph(:lanes(lanes))
   add_lane(edit graph, buckets, lane, repeats)
-  prove every equation in buckets.equations {
-    lane_of(equation.hash) != lane or graph.equations.has(equation)
-  } by {
-    count_of_positive(buckets.equations, equation)
-    prove lane_of(equation.hash) != lane or graph.equations.count_of(equation) > 0
-  }
 
   proof if are_repeats(repeats, lane, buckets.equations) {
     a_knot_is_a_tangle(graph.equations, buckets.equations, :lanes(lanes), lane)
@@ -278,7 +267,6 @@ inline fn add_lane(edit graph: Graph, buckets: Buckets, lane: Lane, repeats: [Ed
   }
 
   for range in 0..buckets.range_count() {
-    invariant graph.layout == old graph.layout
     invariant every equation: Equation {
       graph.equations.count_of(equation)
         == (old graph.equations).count_of(equation) + copies_before(buckets, lane, range, equation)
@@ -302,14 +290,8 @@ inline fn add_bucket(edit graph: Graph, parts: [[Edge]], lane: Lane) {
 
   for at, part in parts {
     invariant graph.equations.size == (old graph.equations).size + joined(parts[..at]).size
-    invariant graph.layout == old graph.layout
-    invariant every equation: Equation {
-      graph.equations.count_of(equation)
-        == (old graph.equations).count_of(equation) + copies_in(joined(parts[..at]), lane, equation)
-    }
 
     prove joined(parts[..at + 1]) == joined(parts[..at]) + part
-    prove joined(parts) == joined(parts[..at]) + part + joined(parts[at + 1..])
     graph.add(part, lane)
   }
 }

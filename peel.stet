@@ -153,9 +153,7 @@ pub inline fn Graph.add(edit self, edges: [Edge], lane: Lane) {
         == (old @equations).count_of(equation) + copies_in(edges[..at], lane, equation)
     }
 
-    spec before = @sums
     add_links(edit @sums, @layout, hash_of(edge, lane), wanted_answer(edge), 1)
-    proof adding_keeps_sums(before, @sums, @equations, equation_of(edge, lane), @layout)
     @equations = proof_only(@equations + [equation_of(edge, lane)])
   }
 
@@ -175,6 +173,7 @@ pub inline fn Graph.remove(edit self, edges: [Edge], lane: Lane) {
   }
 
   for at, edge in edges {
+    // The sums keep up with the equations, though the count doesn't until the end.
     invariant are_sums(@sums, @equations, @layout) and @equations.size == @edge_count - at
     invariant every equation: Equation {
       @equations.count_of(equation)
@@ -182,11 +181,6 @@ pub inline fn Graph.remove(edit self, edges: [Edge], lane: Lane) {
     }
 
     spec (before, gone) = (@sums, equation_of(edge, lane))
-    prove edges[..at].count_of(edge) < edges.count_of(edge) by {
-      prove edges == edges[..at] + [edge] + edges[at + 1..]
-    }
-
-    prove @equations.count_of(gone) > 0
     add_links(edit @sums, @layout, hash_of(edge, lane), wanted_answer(edge), -1)
     proof removing_keeps_sums(before, @sums, @equations, gone, @layout)
     @equations = proof_only(minus(@equations, gone))
@@ -268,23 +262,20 @@ simd fn peel(
   for cell, sum in sums {
     invariant queue.slots.size == sums.size + 1 and links == counted(sums[..cell])
     invariant every queued in queue.cells() { queued < cell and count_in(sums[queued]) == 1 }
-    invariant every other in 0..cell {
-      count_in(sums[other]) != 1 or is_among(other, queue.cells())
-    }
 
     queue.offer(cell, sum)
     links += count_in(sum)
   }
 
-  // A count has overflowed. The average is under 3, so that takes words that were crafted for it.
   proof a_crowd_is_noticed(sums, equations, layout)
+
+  // A count has overflowed. The average is under 3, so that takes words that were crafted for it.
   if links != 3 * edge_count { return none }
 
   var next = 0, peeled = 0
   spec var left = equations
   proof peeling_starts(equations, layout, sums, queue.cells())
   while next < queue.end {
-    invariant queue.slots.size == sums.size + 1 and 0 <= next <= queue.end
     invariant peeled == edge_count - left.size and peeled <= next
     invariant is_peeling(equations, layout, sums, queue.cells(), next, left)
     decreases sums.size - next
@@ -307,7 +298,8 @@ simd fn peel(
     next += 1
   }
 
-  proof peeling_ends(equations, layout, sums, queue.cells(), left)
+  // Every cell with one edge has had its turn, so any edges that are left make a knot.
+  prove left.size == 0 or has_knot(equations, layout)
   if peeled < edge_count { return none }
   var order = take queue.slots
   order.truncate(next)

@@ -96,7 +96,6 @@ inline fn size_of(parts: [[Edge]]) -> Size {
   for at, part in parts {
     invariant size == joined(parts[..at]).size
 
-    prove joined(parts) == joined(parts[..at]) + part + joined(parts[at + 1..])
     size += part.size
   }
 
@@ -179,7 +178,6 @@ inline fn set_aside(
         == left[..aside].count_of(edge) + Int(is_in_slot(edge, place, mask, slots))
     }
 
-    prove joined(parts) == joined(parts[..number]) + part + joined(parts[number + 1..])
     for at, edge in part {
       invariant seen == joined(parts[..number]) + part[..at]
         and 0 <= aside <= seen.size <= left.size
@@ -222,8 +220,6 @@ inline fn sift(
   var left_end = 0, repeats_end = repeats.size
   repeats.grow_by(aside, 0)
   for at in 0..aside {
-    invariant 0 <= left_end <= at and 0 <= repeats_end <= (old repeats).size + at
-    invariant left.size == (old left).size and repeats.size == (old repeats).size + aside
     invariant every later in at..aside { left[later] == edges[later] }
     invariant left[..left_end] == unsettled(edges[..at], place, mask, slots)
     invariant repeats[..repeats_end] == old repeats + settled(edges[..at], place, mask, slots)

@@ -55,10 +55,8 @@ proof fn batches_join(
     batches_join(batches, entries, hasher, batch_size, range_bits, count - 1)
     earlier = entries[..(count - 1) * batch_size]
     latest = entries.chunk_up_to(count - 1, batch_size)
-    prove entries[..min(count * batch_size, entries.size)] == earlier + latest
     prove equations_of(earlier + latest, hasher)
       == equations_of(earlier, hasher) + equations_of(latest, hasher)
-    prove batches[..count] == batches[..count - 1] + [batches[count - 1]]
     one_more_batch(
       batches[..count - 1],
       equations_of(earlier, hasher),
@@ -108,8 +106,6 @@ proof fn a_bucket_has_each_copy(
   if equations.last() is some(latest) {
     earlier = equations[..equations.size - 1]
     a_bucket_has_each_copy(earlier, bucket, range_bits, equation)
-    one_more_equation(earlier, latest, bucket, range_bits)
-    prove equations == earlier + [latest]
     prove equation_of(edge_of(latest.hash, latest.wanted), lane_of(latest.hash)) == latest
   }
 }
@@ -129,7 +125,6 @@ proof fn a_bucket_has_it(
   edge = edge_of(equation.hash, equation.wanted)
   a_bucket_has_each_copy(equations, bucket, range_bits, equation)
   count_of_positive(equations, equation)
-  count_of_positive(contents(batches, bucket), edge)
   prove contents(batches, bucket).has(edge)
     == any batch in batches { part_in(batch, bucket).has(edge) }
 }
@@ -169,7 +164,6 @@ proof fn every_edge_is_an_equation(
     prove every equation in equations { is_met(equation, layout, cells) } by {
       at = bucket_of(equation.hash, range_bits)
       a_bucket_has_it(batches, equations, range_bits, at, equation)
-      prove equation_of(edge_of(equation.hash, equation.wanted), at % lane_count) == equation
     }
   }
 }

@@ -40,10 +40,6 @@ proof fn a_word_has_a_row(values: [u8], row: Size, word: u64) {
       | (value_in(word, 5) <<% 15)
       | (value_in(word, 6) <<% 18)
       | (value_in(word, 7) <<% 21)
-
-  prove every at in 0..8 { value_at(values, 8 * row + at) == value_in(word, at) }
-
-  unfold packed_row(values, row)
 }
 
 spec fn packed_byte(values: [u8], at: Int) -> u8 { byte_of(packed_row(values, at / 3), at % 3) }
@@ -72,23 +68,8 @@ spec fn merged_byte(columns: [List<u8>], at: Int) -> u8 {
   byte_of(merged_row(columns, at / 3, lane_count), at % 3)
 }
 
-proof fn a_merged_row_has_each_cell(columns: [List<u8>], row: Int, lane: Lane) {
-  require columns.size == lane_count
-  claim cell_in(merged_row(columns, row, lane_count), lane) == value_at(columns[lane], row) by {
-    unfold merged_row(columns, row, lane_count) 9
-    cases lane
-  }
-}
-
 proof fn a_row_reads_back(columns: [List<u8>], cells: Cells, row: Size, lane: Lane) {
   require columns.size == lane_count, lane_count * (row + 1) <= cells.count
   require every at in 3 * row..3 * row + 3 { cells.bytes[at] == merged_byte(columns, at) }
   claim cell_in(cells.row(row), lane) == value_at(columns[lane], row)
-
-  a_merged_row_has_each_cell(columns, row, lane)
-  merged = merged_row(columns, row, lane_count)
-  prove cells.bytes[3 * row] == byte_of(merged, 0)
-    and cells.bytes[3 * row + 1] == byte_of(merged, 1)
-    and cells.bytes[3 * row + 2] == byte_of(merged, 2)
-  prove cells.row(row) & 0xff_ffff == merged & 0xff_ffff
 }

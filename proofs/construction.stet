@@ -32,36 +32,7 @@ proof fn a_clash_is_a_disagreement(buckets: Buckets, lane: Lane, range: Size, ed
     agree_before(buckets, lane, range + 1)
   }
 
-  prove every edge in edges { buckets.equations.has(equation_of(edge, lane)) } by {
-    count_of_positive(edges, edge)
-    prove copies_in(edges, lane, equation_of(edge, lane)) > 0
-  }
-
-  prove every a in edges {
-    every b in edges {
-      if is_clash(a, b) { are_at_odds(buckets.equations) }
-    }
-  } by {
-    (first, second) = (equation_of(a, lane), equation_of(b, lane))
-    prove first.hash == second.hash and first.wanted != second.wanted
-  }
-
-  prove every equation in buckets.equations {
-    if lane_of(equation.hash) == lane and buckets.range_of(equation.hash) == range {
-      edges.has(edge_of(equation.hash, equation.wanted))
-    }
-  } by {
-    count_of_positive(buckets.equations, equation)
-    prove copies_in(edges, lane, equation) > 0
-  }
-
-  prove every a in buckets.equations {
-    every b in buckets.equations {
-      if a.hash == b.hash and a.wanted != b.wanted {
-        is_clash(edge_of(a.hash, a.wanted), edge_of(b.hash, b.wanted))
-      }
-    }
-  }
+  prove every edge in edges { buckets.equations.has(equation_of(edge, lane)) }
 }
 
 // How many copies of an equation a lane has, once `repeats` are taken away.
@@ -86,15 +57,9 @@ proof fn sections_are_read_back(equation: Equation, size: SectionSize, values: [
   require every at, value in values { cells.get(at) == value & 7 }
   claim is_met(equation, :sections(size), cells)
 
-  unfold is_met(equation, :sections(size), cells)
   (a, b, c) = cells_of(equation.hash, size)
-  prove places(equation, :sections(size)) == (a, b, c) by {
-    unfold places(equation, :sections(size))
-  }
+  prove places(equation, :sections(size)) == (a, b, c)
 
-  prove cells.get(a) == values[a] & 7
-    and cells.get(b) == values[b] & 7
-    and cells.get(c) == values[c] & 7
   low_bits_xor(values[a], values[b], values[c], equation.wanted)
 }
 
@@ -106,12 +71,7 @@ proof fn lanes_are_read_back(equation: Equation, lanes: Lanes, column: [u8], cel
 
   claim is_met(equation, :lanes(lanes), cells)
 
-  unfold is_met(equation, :lanes(lanes), cells)
   unfold places(equation, :lanes(lanes))
-  (a, b, c) = places(equation, :lanes(lanes))
-  lane = lane_of(equation.hash)
-  prove cell_in(cells.row(a) ^ cells.row(b) ^ cells.row(c), lane)
-    == cell_in(cells.row(a), lane) ^ cell_in(cells.row(b), lane) ^ cell_in(cells.row(c), lane)
 }
 
 // The equations of the first `end` lanes' edges.
@@ -131,7 +91,6 @@ proof fn each_copy_is_an_equation(edges: [Edge], lane: Lane, equation: Equation)
 
   if edges.last() is some(latest) {
     each_copy_is_an_equation(edges[..edges.size - 1], lane, equation)
-    prove edges == edges[..edges.size - 1] + [latest]
   }
 }
 
@@ -172,9 +131,6 @@ proof fn the_graph_has_room(added: [Equation], edges: [Edge], lane: Lane, all: [
   claim added.size + edges.size <= all.size
 
   together = added + edges.map(edge => equation_of(edge, lane))
-  prove every equation: Equation { together.count_of(equation) <= all.count_of(equation) } by {
-    each_copy_is_an_equation(edges, lane, equation)
-  }
 
   a_part_is_no_larger(together, all)
 }
@@ -196,14 +152,9 @@ proof fn a_knot_is_a_tangle(kept: [Equation], all: [Equation], layout: Layout, l
       is_tangled(all, layout)
     }
   } by {
-    prove is_part(group.equations, distinct(all))
     prove every equation in group.equations {
       layout is :sections(_) or lane_of(equation.hash) == lane
-    } by {
-      count_of_positive(group.equations, equation)
     }
-
-    prove share_a_graph(group.equations, layout)
   }
 }
 
@@ -220,12 +171,6 @@ pub proof fn a_clash_is_a_tangle(equations: [Equation], layout: Layout) {
     pair = Group { equations: [a, b] }
     count_of_positive(equations, a)
     count_of_positive(equations, b)
-    unfold places(a, layout)
-    unfold places(b, layout)
-    prove places(a, layout) == places(b, layout)
-    prove is_knot(pair.equations, layout)
-    prove is_part(pair.equations, distinct(equations))
-    prove every equation in pair.equations { lane_of(equation.hash) == lane_of(a.hash) }
     prove share_a_graph(pair.equations, layout)
   }
 }

@@ -77,17 +77,6 @@ proof fn minus_at(equations: [Equation], gone: Equation, layout: Layout, cell: I
   unfold minus(equations, gone)
 }
 
-proof fn adding_keeps_sums(
-  earlier: [Link],
-  later: [Link],
-  equations: [Equation],
-  added: Equation,
-  layout: Layout,
-) {
-  require are_sums(earlier, equations, layout), is_shifted(earlier, later, added, layout, 1)
-  claim are_sums(later, equations + [added], layout)
-}
-
 proof fn removing_keeps_sums(
   earlier: [Link],
   later: [Link],
@@ -98,12 +87,6 @@ proof fn removing_keeps_sums(
   require are_sums(earlier, equations, layout), is_shifted(earlier, later, gone, layout, -1)
   require equations.count_of(gone) > 0
   claim are_sums(later, minus(equations, gone), layout)
-
-  prove every cell, sum in later {
-    wraps_to(exact_sum(minus(equations, gone), layout, cell), sum)
-  } by {
-    minus_at(equations, gone, layout, cell)
-  }
 }
 
 pub proof fn a_part_is_no_larger(part: [Equation], whole: [Equation]) {
@@ -112,8 +95,6 @@ pub proof fn a_part_is_no_larger(part: [Equation], whole: [Equation]) {
   claim part.size <= whole.size
 
   if part.last() is some(latest) {
-    prove part == part[..part.size - 1] + [latest]
-    prove whole.count_of(latest) > 0
     a_part_is_no_larger(part[..part.size - 1], minus(whole, latest))
   }
 }

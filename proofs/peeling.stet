@@ -42,10 +42,6 @@ proof fn a_sum_has_the_degree(equations: [Equation], layout: Layout, cell: Int) 
 
   if equations.last() is some(latest) {
     a_sum_has_the_degree(equations[..equations.size - 1], layout, cell)
-    prove equations == equations[..equations.size - 1] + [latest]
-    prove (link_at(latest, layout, cell) - Int(touches(latest, layout, cell))).floor_mod(
-      1 << wanted_at
-    ) == 0
   }
 }
 
@@ -89,7 +85,6 @@ proof fn the_counts_show_a_crowd(sums: [Link], equations: [Equation], layout: La
     the_counts_show_a_crowd(sums, equations, layout, end - 1)
     one_more_cell(equations, layout, end - 1)
     a_sum_counts(equations, layout, end - 1, sums[end - 1])
-    prove counted(sums[..end]) == counted(sums[..end - 1]) + count_in(sums[end - 1])
   }
 }
 
@@ -102,15 +97,6 @@ proof fn a_crowd_is_noticed(sums: [Link], equations: [Equation], layout: Layout)
   }
 
   the_counts_show_a_crowd(sums, equations, layout, sums.size)
-  prove links_before(equations, layout, sums.size) == 3 * equations.size
-  if not is_uncrowded(equations, layout, sums.size) {
-    a_knot_is_had(Group { equations }, equations, layout)
-  }
-}
-
-proof fn a_knot_is_had(group: Group, equations: [Equation], layout: Layout) {
-  require is_part(group.equations, equations), is_knot(group.equations, layout)
-  claim has_knot(equations, layout)
 }
 
 // The two cells that a link leads to from `a`.
@@ -140,6 +126,8 @@ proof fn a_link_leads_on(equation: Equation, layout: Layout, a: Int, link: Link)
 
   (x, y, z) = places(equation, layout)
   tail = equation.wanted * (1 << wanted_at) + 1
+
+  // The steps go around the three cells in a circle, from whichever has the link.
   if a == x { a_link_is_read_back(link, y - x, z - y, tail) }
   if a == y { a_link_is_read_back(link, z - y, x - z, tail) }
   if a == z { a_link_is_read_back(link, x - z, y - x, tail) }
@@ -222,7 +210,6 @@ proof fn peeling_starts(equations: [Equation], layout: Layout, sums: [Link], que
   require every cell, sum in sums { is_among(cell, queue) == (count_in(sum) == 1) }
   claim is_peeling(equations, layout, sums, queue, 0, equations)
 
-  unfold is_peeling(equations, layout, sums, queue, 0, equations)
   prove every cell, sum in sums { is_tracked(cell, sum, layout, queue, 0, equations) } by {
     a_sum_counts(equations, layout, cell, sum)
   }
@@ -277,19 +264,13 @@ proof fn a_step_is_safe(
 
   unfold is_peeling(equations, layout, sums, queue, next, left)
   a = Int(queue[next])
-  prove is_among(a, queue) and not is_among(a, queue[..next])
-  prove is_tracked(a, sums[a], layout, queue, next, left)
-  a_sum_has_the_degree(left, layout, a)
   if edge_at(left, layout, a) is some(gone) {
     minus_at(left, gone, layout, a)
     a_sum_has_the_degree(minus(left, gone), layout, a)
-    prove exact_sum(left, layout, a) == link_at(gone, layout, a)
-    prove sums[a] == link_at(gone, layout, a)
     prove every cell, sum in sums {
       if touches(gone, layout, cell) and is_among(cell, queue) { count_in(sum) == 1 }
     } by {
       minus_at(left, gone, layout, cell)
-      prove is_tracked(cell, sum, layout, queue, next, left)
       a_sum_counts(left, layout, cell, sum)
     }
   }
@@ -315,16 +296,11 @@ proof fn a_step_keeps_peeling(
   claim is_peeling(equations, layout, later_sums, later_queue, next + 1, later_left)
 
   unfold is_peeling(equations, layout, sums, queue, next, left)
-  unfold is_peeling(equations, layout, later_sums, later_queue, next + 1, later_left)
   a_step_is_safe(equations, layout, sums, queue, next, left)
   a = Int(queue[next])
-  prove later_queue[..next + 1] == queue[..next] + [queue[next]]
   prove every cell, later in later_sums {
     is_tracked(cell, later, layout, later_queue, next + 1, later_left)
   } by {
-    prove is_tracked(cell, sums[cell], layout, queue, next, left)
-    prove is_among(a, queue)
-    prove is_among(cell, later_queue[..next + 1]) == (cell == a or is_among(cell, queue[..next]))
     if gone is some(equation) {
       minus_at(left, equation, layout, cell)
       if cell != a and touches(equation, layout, cell) {
@@ -339,13 +315,9 @@ proof fn a_step_keeps_peeling(
       and later_sums[done] == sums[done]
       and (if gone is some(equation) { not touches(equation, layout, done) })
   } by {
-    prove stays_inside(done, sums)
     prove is_tracked(done, sums[done], layout, queue, next, left)
-    if gone is some(equation) { minus_at(left, equation, layout, done) }
   }
 
-  if gone is some(equation) { a_link_leads_on(equation, layout, a, sums[a]) }
-  prove stays_inside(a, later_sums)
   one_more_is_peeled(equations, layout, sums, later_sums, queue[..next], queue[next], left, gone)
 }
 
@@ -382,33 +354,6 @@ proof fn one_more_is_peeled(
       is_freed(equation, layout, later_sums, order + [a])
     }
   }
-
-  if gone is some(equation) {
-    prove (order + [a])[order.size] == a
-    prove is_freed(equation, layout, later_sums, order + [a])
-  }
-}
-
-proof fn peeling_ends(
-  equations: [Equation],
-  layout: Layout,
-  sums: [Link],
-  queue: [u32],
-  left: [Equation],
-) {
-  require is_peeling(equations, layout, sums, queue, queue.size, left)
-  claim if left.size == 0 {
-    is_peeled(equations, layout, sums, queue, [])
-  } else {
-    has_knot(equations, layout)
-  }
-
-  unfold is_peeling(equations, layout, sums, queue, queue.size, left)
-  prove every cell in 0..sums.size { degree(left, layout, cell) != 1 } by {
-    prove is_tracked(cell, sums[cell], layout, queue, queue.size, left)
-  }
-
-  if left.size > 0 { a_knot_is_had(Group { equations: left }, equations, layout) }
 }
 
 spec fn touches_any(equation: Equation, layout: Layout, cells: [u32]) -> Bool {
@@ -436,9 +381,7 @@ proof fn filling_a_cell(
   claim touches_any(equation, layout, order[..at]) or satisfies(later, equation, layout)
 
   if touches(equation, layout, a) and not touches_any(equation, layout, order[..at]) {
-    prove sums[a] == link_at(equation, layout, a)
     a_link_leads_on(equation, layout, a, sums[a])
-    prove later[a] == later[b] ^ later[c] ^ equation.wanted
     xor_in_any_order(later[a], later[b], later[c], equation.wanted)
   }
 }

@@ -59,13 +59,6 @@ proof fn a_round_reduces(
   left = unsettled(aside, place, mask, slots)
   prove every edge: Edge {
     edges.has(edge) == (aside.has(edge) or is_in_slot(edge, place, mask, slots))
-  } by {
-    count_of_positive(edges, edge)
-    count_of_positive(aside, edge)
-  }
-
-  prove every edge: Edge {
-    left.has(edge) == (aside.has(edge) and not is_in_slot(edge, place, mask, slots))
   }
 
   if clashes_with_slots(aside, place, mask, slots) {
@@ -85,7 +78,5 @@ proof fn a_round_reduces(
     } by {
       a_clash_shares_a_slot(a, b, place, mask)
     }
-
-    prove has_clash(left) == has_clash(edges)
   }
 }

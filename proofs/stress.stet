@@ -11,10 +11,5 @@ proof fn a_word_has_one_equation(entries: [Entry], hasher: Hasher) {
     equations = equations_of(entries, hasher)
     a_word_has_one_equation(entries[..end], hasher)
     prove equations[..end] == equations_of(entries[..end], hasher)
-    prove every at in 0..end {
-      if entries[at].word == latest.word { equations[at] == equations[end] }
-    }
-
-    count_of_positive(equations[..end], equations[end])
   }
 }
