@@ -100,11 +100,23 @@ pub fn repeats_in(buckets: Buckets) -> List<List<Edge>> fails Clash {
   claim fails == are_at_odds(buckets.equations)
   claim if succeeds { are_all_repeats(result, buckets.equations) }
 
-  buckets.map_lanes(lane => repeats_in_lane(buckets, lane))
+  repeats = buckets.map_lanes(lane => repeats_in_lane(buckets, lane))
+
+  // No lane had a clash, and two equations with one hash are in the same lane.
+  prove every lane in 0..repeats.size {
+    are_repeats(repeats[lane], lane, buckets.equations)
+      and agree_before(buckets, lane, buckets.range_count())
+  }
+
+  prove every equation in buckets.equations {
+    agree_before(buckets, lane_of(equation.hash), buckets.range_count())
+  }
+
+  repeats
 }
 
 // Returns how many different edges are left when the repeats are taken from `edge_count`.
-pub fn count_without(
+internal fn count_without(
   repeats: [List<Edge>],
   edge_count: Size,
   equations: ProofOnly<List<Equation>>,
@@ -143,7 +155,7 @@ fn repeats_in_lane(buckets: Buckets, lane: Lane) -> List<Edge> fails Clash {
 
 // Returns cells that give each edge its answer, or none if peeling stalls. `repeats` has each
 // lane's extra copies of edges.
-pub fn solve(buckets: Buckets, repeats: [List<Edge>], layout: Layout) -> Cells? {
+internal fn solve(buckets: Buckets, repeats: [List<Edge>], layout: Layout) -> Cells? {
   proved require can_peel(layout), repeats.size == lane_count
   proved require every lane, edges in repeats { are_spare(edges, lane, buckets.equations) }
   claim never panics

@@ -28,7 +28,11 @@ const count_mask = (1 << wanted_at) - 1
 // An edge's cells have to be closer together than this.
 const reach = 1 << 21
 
-inline fn count_in(sum: Link) -> Int { sum & count_mask }
+inline fn count_in(sum: Link) -> Int {
+  claim result == exact_count(sum)
+
+  sum & count_mask
+}
 
 // The answer and the count, which are the same in all three of an edge's links.
 inline fn tail_of(link: Link) -> Int { link & ((1 << second_step_at) - 1) }
@@ -137,7 +141,7 @@ pub inline fn Graph.new(layout: Layout) -> Graph {
 }
 
 // Adds some of a lane's edges.
-pub inline fn Graph.add(edit self, edges: [Edge], lane: Lane) {
+internal inline fn Graph.add(edit self, edges: [Edge], lane: Lane) {
   proved require @equations.size + edges.size <= 1 << 48
   claim never panics
   claim @layout == old @layout and @equations.size == (old @equations).size + edges.size
@@ -161,7 +165,7 @@ pub inline fn Graph.add(edit self, edges: [Edge], lane: Lane) {
 }
 
 // Takes away one copy of each of some edges that were added.
-pub inline fn Graph.remove(edit self, edges: [Edge], lane: Lane) {
+internal inline fn Graph.remove(edit self, edges: [Edge], lane: Lane) {
   proved require every equation: Equation {
     copies_in(edges, lane, equation) <= @equations.count_of(equation)
   }

@@ -53,7 +53,7 @@ pub spec fn extra_copies(edges: [Edge], edge: Edge) -> Int { max(edges.count_of(
 pub spec fn joined(parts: [[Edge]]) -> [Edge] { parts.flat_map(part => part) }
 
 // Adds the repeats among the edges of `parts`.
-pub fn Finder.search(edit self, parts: [[Edge]]) fails Clash {
+internal fn Finder.search(edit self, parts: [[Edge]]) fails Clash {
   proved require joined(parts).size <= 1 << 48
   claim never panics
   claim terminates

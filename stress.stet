@@ -76,8 +76,7 @@ pub spec fn word_count(entries: [Entry]) -> Int {
 
 // Whether the words, as this seed hashes them, make a hypergraph that can't be peeled.
 pub spec fn is_unlucky(entries: [Entry], seed: u32) -> Bool {
-  require entries.size <= most_entries
-
+  if entries.size > most_entries { return false }
   equations = equations_of(entries, Hasher(:quick, seed))
   construction.is_tangled(equations, construction.layout_for(distinct(equations).size))
 }
@@ -90,8 +89,8 @@ pub spec fn is_compact(bytes: Int, words: Int) -> Bool {
 // Returns a table that gives each entry's word its pattern. It tries up to `max_seeds` seeds, and
 // most seeds work. An entry may be repeated, and the order of the entries makes no difference.
 pub fn build(entries: [Entry], max_seeds: SeedCount = 64) -> Table fails BuildError {
-  require entries.size <= most_entries
-  claim never panics
+  claim never panics except [too_many_entries]
+  claim before too_many_entries() { entries.size > most_entries }
   claim terminates
 
   claim if succeeds {
@@ -116,6 +115,7 @@ pub fn build(entries: [Entry], max_seeds: SeedCount = 64) -> Table fails BuildEr
 
   claim if succeeds { is_compact(result.save().size, word_count(entries)) }
 
+  if entries.size > most_entries { too_many_entries() }
   for seed in 0..max_seeds {
     invariant seed == 0 or agree(entries)
     invariant every earlier in 0..seed { is_unlucky(entries, u32(earlier)) }
@@ -125,6 +125,9 @@ pub fn build(entries: [Entry], max_seeds: SeedCount = 64) -> Table fails BuildEr
 
   fail :out_of_seeds(max_seeds)
 }
+
+// This isn't a `require`, since callers that prove their guards would all have to test for it.
+fn too_many_entries() -> never { panic("a stress table takes at most 25 billion entries") }
 
 // Returns the pattern that `word` was given when the table was built.
 //

@@ -39,6 +39,7 @@ proof fn batches_join(
   range_bits: RangeBits,
   count: Size,
 ) {
+  require entries.size <= Size.max_items()
   require batch_size > 0, count <= batches.size, batches.size == entries.size.ceil_div(batch_size)
   require every at, batch in batches {
     is_batch(batch, equations_of(entries.chunk_up_to(at, batch_size), hasher), range_bits)

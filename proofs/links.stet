@@ -25,8 +25,15 @@ spec fn exact_sum(equations: [Equation], layout: Layout, cell: Int) -> Int {
   equations.sum(equation => link_at(equation, layout, cell))
 }
 
-// Whether two numbers have the same lowest 64 bits.
-spec fn wraps_to(exact: Int, sum: Int) -> Bool { (exact - sum).floor_mod(1 << 64) == 0 }
+spec fn exact_count(sum: Int) -> Int { sum.floor_mod(1 << wanted_at) }
+
+// A proof's numbers have no limit.
+spec fn is_int(number: Int) -> Bool { Int.min_value() <= number <= Int.max_value() }
+
+// Whether `sum` is the lowest 64 bits of `exact`.
+spec fn wraps_to(exact: Int, sum: Int) -> Bool {
+  is_int(sum) and (exact - sum).floor_mod(1 << 64) == 0
+}
 
 spec fn are_sums(sums: [Link], equations: [Equation], layout: Layout) -> Bool {
   sums.size == layout.graph_size()

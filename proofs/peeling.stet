@@ -47,12 +47,12 @@ proof fn a_sum_has_the_degree(equations: [Equation], layout: Layout, cell: Int) 
 
 proof fn a_sum_counts(equations: [Equation], layout: Layout, cell: Int, sum: Link) {
   require wraps_to(exact_sum(equations, layout, cell), sum)
-  claim count_in(sum) == degree(equations, layout, cell) % (1 << wanted_at)
+  claim exact_count(sum) == degree(equations, layout, cell) % (1 << wanted_at)
 
   a_sum_has_the_degree(equations, layout, cell)
 }
 
-spec fn counted(sums: [Link]) -> Int { sums.sum(sum => count_in(sum)) }
+spec fn counted(sums: [Link]) -> Int { sums.sum(sum => exact_count(sum)) }
 
 // How many of an edge's cells come before `end`.
 spec fn cells_before(equation: Equation, layout: Layout, end: Int) -> Int {
@@ -101,6 +101,7 @@ proof fn a_crowd_is_noticed(sums: [Link], equations: [Equation], layout: Layout)
 
 // The two cells that a link leads to from `a`.
 spec fn led_to(a: Int, link: Link) -> (Int, Int) {
+  if not is_int(link) { return (a, a) }
   (a_to_b, b_to_c) = steps_of(link)
   (a + a_to_b, a + a_to_b + b_to_c)
 }
@@ -121,7 +122,7 @@ proof fn a_link_leads_on(equation: Equation, layout: Layout, a: Int, link: Link)
     or places(equation, layout) == (b, c, a)
     or places(equation, layout) == (c, a, b)
   claim links.0 == link_at(equation, layout, b) and links.1 == link_at(equation, layout, c)
-  claim count_in(link) == 1 and count_in(links.0) == 1 and count_in(links.1) == 1
+  claim exact_count(link) == 1 and exact_count(links.0) == 1 and exact_count(links.1) == 1
   claim link & 1 == 1 and (link >> wanted_at) & 7 == equation.wanted
 
   (x, y, z) = places(equation, layout)
@@ -207,7 +208,7 @@ proof fn peeling_starts(equations: [Equation], layout: Layout, sums: [Link], que
   require can_peel(layout),
     are_sums(sums, equations, layout),
     is_uncrowded(equations, layout, sums.size)
-  require every cell, sum in sums { is_among(cell, queue) == (count_in(sum) == 1) }
+  require every cell, sum in sums { is_among(cell, queue) == (exact_count(sum) == 1) }
   claim is_peeling(equations, layout, sums, queue, 0, equations)
 
   prove every cell, sum in sums { is_tracked(cell, sum, layout, queue, 0, equations) } by {
@@ -223,7 +224,7 @@ spec fn can_step(a: Int, sums: [Link], queue: [u32], gone: Equation?, layout: La
   touches(equation, layout, a)
     and sums[a] == link_at(equation, layout, a)
     and every cell, sum in sums {
-      if touches(equation, layout, cell) and is_among(cell, queue) { count_in(sum) == 1 }
+      if touches(equation, layout, cell) and is_among(cell, queue) { exact_count(sum) == 1 }
     }
 }
 
@@ -243,7 +244,7 @@ spec fn is_step(
     and every cell, later in later_sums {
       if cell != a and touches(equation, layout, cell) {
         wraps_to(sums[cell] - link_at(equation, layout, cell), later)
-          and is_among(cell, later_queue) == (is_among(cell, queue) or count_in(later) == 1)
+          and is_among(cell, later_queue) == (is_among(cell, queue) or exact_count(later) == 1)
       } else {
         later == sums[cell] and is_among(cell, later_queue) == is_among(cell, queue)
       }
@@ -268,7 +269,7 @@ proof fn a_step_is_safe(
     minus_at(left, gone, layout, a)
     a_sum_has_the_degree(minus(left, gone), layout, a)
     prove every cell, sum in sums {
-      if touches(gone, layout, cell) and is_among(cell, queue) { count_in(sum) == 1 }
+      if touches(gone, layout, cell) and is_among(cell, queue) { exact_count(sum) == 1 }
     } by {
       minus_at(left, gone, layout, cell)
       a_sum_counts(left, layout, cell, sum)

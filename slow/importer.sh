@@ -1,0 +1,35 @@
+#!/bin/sh
+# A program that imports the package can rely on its claims. It proves them again for itself, and
+# infers less than the package's own proof does, so a lemma can pass here and fail there.
+set -e
+
+package=$PWD
+folder=$(mktemp -d)
+trap 'rm -r "$folder"' EXIT
+cd "$folder"
+stet new . tool empty
+stet add "$package" toy/stress
+rm -f src/main.tests
+
+cat > src/main.stet <<'END'
+must only panic explicitly
+
+import toy/stress { Entry, Table }
+
+pub fn table_for(entries: [Entry]) -> Table {
+  claim if succeeds {
+    every entry in entries { result.lookup(entry.word) == entry.pattern }
+  }
+
+  claim (fails :conflict(_)) == not stress.agree(entries)
+
+  stress.build(entries)
+}
+
+fn main() {
+  toy = table_for([Entry { word: "banana", pattern: 4 }])
+  Console.print("{toy.lookup("banana")}")
+}
+END
+
+stet prove
