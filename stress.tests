@@ -63,6 +63,20 @@ test "a stall is followed by a fresh seed, until they run out" {
   expect build(entries, max_seeds: needed).hasher.seed == toy.hasher.seed
   expect build(entries, max_seeds: needed - 1) fails :out_of_seeds(_)
   expect build(entries, max_seeds: 1) fails :out_of_seeds(1)
+  expect "{BuildError.out_of_seeds(1)}" == "no table was found with max_seeds = 1"
+}
+
+// The proofs say that a seed works unless it makes a knot, but not that knots are rare. A worse
+// hash or a tighter layout would only show here.
+test "most seeds work, at every scale" {
+  set_time_limit(120s)
+  (count, seeds) =
+    each((10, 100), (100, 100), (1000, 100), (5000, 100), (50_000, 10), (399_999, 5), (400_000, 5))
+  words = numbered_words(count)
+  entries = tagged(words)
+  var solved = 0
+  for seed in 0..seeds { solved += Int(try_seed(entries, u32(seed)) is not none) }
+  expect 100 * solved >= 70 * seeds
 }
 
 test "a word with two patterns is an error that names it" {

@@ -1,7 +1,7 @@
 import codec
 
 import ./forging { forged }
-import ../stress { Entry, Pattern, build, load }
+import ../stress { Entry, LoadError, Pattern, build, load }
 import ../vocabulary { expect_every_pattern, numbered_words, tagged, words_of_every_size }
 
 fn saved_sample() -> List<u8> {
@@ -67,6 +67,15 @@ test "a header that lies is refused, even with a correct checksum" {
   expect load(forged(0, 0, 8, cells)) fails :unknown_version(0)
   expect load(forged(4, 0, 8, cells)) fails :unknown_version(4)
   expect load("a list of words, and not a table") fails :not_a_table
+}
+
+test "each refusal says what's wrong" {
+  expect "{LoadError.not_a_table}" == "this isn't a stress table"
+  expect "{LoadError.unknown_version(4)}"
+    == "the stress table has version 4, and only 1 to 3 are known"
+  expect "{LoadError.wrong_size}"
+    == "the stress table is damaged: its size doesn't match its header"
+  expect "{LoadError.bad_checksum}" == "the stress table is damaged: its checksum doesn't match"
 }
 
 test "a header for lanes is read as the format says, and refused if it lies" (seed: u32) {
