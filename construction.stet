@@ -34,6 +34,7 @@ pub fn layout_for(edge_count: Size) -> Layout {
 
 // These numbers were found by experiment, and have about 19 seeds in 20 work.
 pub fn lanes_for(edge_count: Size) -> Lanes {
+  require edge_count <= most_edges
   claim if edge_count >= fewest_for_lanes {
     100 * lane_count * result.row_count() <= 126 * edge_count
   }
