@@ -19,7 +19,7 @@ Add the package to your project with `stet add PATH/TO/THIS/FOLDER toy/stress`, 
 
 | Call | What it does |
 |-|-|
-| `build(entries, max_seeds = 64)` | Makes a `Table`. It fails with `:conflict` if a word has two different patterns, and with `:out_of_seeds` if no seed works. Repeating an entry, or reordering them, gives the same table. |
+| `build(entries, max_seeds = 64)` | Makes a `Table`. It fails with `:conflict` if a word has two different patterns, and with `:out_of_seeds` if no seed works. It takes up to 25 billion entries. Repeating an entry, or reordering them, gives the same table. |
 | `Table.lookup(word)` | Returns the word's pattern, from one hash and three cell reads. |
 | `Table.save()` | Returns the table as bytes, which are the same on every machine. saving.stet describes them. |
 | `load(saved)` | Copies a table out of those bytes. It fails with `:not_a_table`, `:unknown_version`, `:wrong_size` or `:bad_checksum`. |
@@ -56,17 +56,35 @@ Eight words build in about a microsecond. To time your own machine, on ten vocab
 The hash (one multiplication for a word of 1 to 16 bytes, and XXH64 for any other) and the checksum (CRC-32) aren't cryptographic. Words that were crafted to collide could use up the seeds, and someone who edits a table can correct its checksum.
 
 ## What's proved
+Building, for any list of up to 25 billion entries:
+- `build` always ends, and never panics. A longer list is its one panic.
+- Every word that was supplied gets its own pattern back.
+- It fails with `:conflict` exactly when some word has two patterns. The error names the first entry that contradicts an earlier one, and both patterns.
+- Otherwise it returns a table, unless every seed was unlucky. A seed is only unlucky if some of the words, as it hashes them, can't be peeled: each of their cells is shared with another of them, or 65,536 share one cell. Repeats can't cause that.
+- From 1,000 different words up, the saved table takes at most four bits for each, with its header and checksum. A smaller one may take 36 bytes more. Repeats take no room.
+
+Saving, loading and looking up:
 - A table that's saved and loaded again is the same table, and gives the same answers.
 - `load` refuses a saved table that has any one byte changed, is cut short, or has bytes added to its end.
 - A lookup makes exactly three reads of the table, one for each cell.
-- No bytes can crash `load`, and no word can crash `lookup`, short of running out of memory. The compiler also checks that `lookup` never allocates.
+- No bytes can crash `load`, and no word can crash `lookup`. The compiler also checks that `lookup` never allocates.
+
+The claims are on `build`, `lookup` and `load`, and in proved.stet. The lemmas are in proofs/.
+
+### Where the proofs stop
+- They don't say that unlucky seeds are rare. Whether a seed is unlucky is defined by the package's own hash and layout, so a poor change to either would leave the proofs true.
+- They don't say what a saved table's bytes mean. If `build`, `save`, `load` and `lookup` all changed together, only the tests would notice.
+- They say nothing about time, and assume that memory doesn't run out.
+- They assume the claims of Stet's libraries, and that work on several cores has the result of a plain loop.
 
 ## What's checked on every build
-Every supplied word gets its own pattern back, so a word with two patterns never ends up in a table. `build` tries every entry's hash on the finished table before it returns, and would panic sooner than return a wrong table. It's proved that no table or entry skips that check, and that `lookup` then gives the same answers.
+`build` tries every entry's hash on the finished table before it returns, and would panic sooner than return a wrong table. That check is proved to pass, and stays as a last defense.
 
 ## What's only tested
-- That construction finds a right table, so the check passes. Peeling, the search for repeats and the whole of `build` are compared with plain versions, and a million words go through building, saving and loading.
-- That a conflict, or running out of seeds, gives its own error.
-- That each format is read as it was written down, so a table in format 1 keeps its answers.
-- The size and the speed, and that repeats and order make no difference.
+- That most seeds work, from 10 words to 400,000.
+- That old tables keep their answers. The tests have a saved table in each of formats 1, 2 and 3, and a plain reader of each format. The one in format 3 is small, so they also compare a table of 400,000 words with a digest of the second release's.
+- That the table is the same whatever the order of the entries, their repeats, or the number of cores (test/cores.sh).
+- The speed, and the figures above. A million words go through building, saving and loading (test/million.sh).
 - That damage to several bytes is refused. About one in four billion randomly damaged tables would pass the checksum.
+
+The tests also compare construction with plain versions, and take `build` through each outcome with 400,000 words. slow/importer.sh, which you have to run by hand, checks that a program that imports the package can rely on its claims.
