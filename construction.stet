@@ -304,7 +304,6 @@ inline fn add_bucket(edit graph: Graph, parts: [[Edge]], lane: Lane) {
   for at, part in parts {
     invariant graph.equations.size == (old graph.equations).size + joined(parts[..at]).size
 
-    prove joined(parts[..at + 1]) == joined(parts[..at]) + part
     graph.add(part, lane)
   }
 }

@@ -315,8 +315,6 @@ proof fn a_step_keeps_peeling(
     done < sums.size
       and later_sums[done] == sums[done]
       and (if gone is some(equation) { not touches(equation, layout, done) })
-  } by {
-    prove is_tracked(done, sums[done], layout, queue, next, left)
   }
 
   one_more_is_peeled(equations, layout, sums, later_sums, queue[..next], queue[next], left, gone)
