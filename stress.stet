@@ -89,9 +89,11 @@ pub spec fn is_compact(bytes: Int, words: Int) -> Bool {
 // Returns a table that gives each entry's word its pattern. It tries up to `max_seeds` seeds, and
 // most seeds work. An entry may be repeated, and the order of the entries makes no difference.
 pub fn build(entries: [Entry], max_seeds: SeedCount = 64) -> Table fails BuildError {
-  claim never panics except [too_many_entries]
-  claim before too_many_entries() { entries.size > most_entries }
   claim terminates
+
+  // The limit is written out, so that lowering `most_entries` can't lower the promise with it.
+  claim never panics except [too_many_entries]
+  claim before too_many_entries() { entries.size > 25_000_000_000 }
 
   claim if succeeds {
     every entry in entries { result.lookup(entry.word) == entry.pattern }
