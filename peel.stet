@@ -89,10 +89,10 @@ pub spec fn degree(equations: [Equation], layout: Layout, cell: Int) -> Int {
 }
 
 // Some edges that peeling can't get past. Either no cell has just one of them, or one cell has more
-// than it can count.
+// than it can count. That number is written out, so that a narrower count can't excuse more stalls.
 pub spec fn is_knot(knot: [Equation], layout: Layout) -> Bool {
   (knot.size > 0 and every cell in 0..layout.graph_size() { degree(knot, layout, cell) != 1 })
-    or any cell in 0..layout.graph_size() { degree(knot, layout, cell) > count_mask }
+    or any cell in 0..layout.graph_size() { degree(knot, layout, cell) >= 65_536 }
 }
 
 // Whether an equation's three cells XOR to its answer.
