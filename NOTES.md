@@ -3,6 +3,7 @@
 ## Open questions
 - SPEC.md doesn't say what the eight stress patterns are. Here they're the numbers 0 to 7, and the toy's makers choose what each means.
 - SPEC.md makes two different patterns for a word an error, and is silent on the same pattern twice. Here that's accepted, and counts as one word.
+- SPEC.md doesn't say whether the dictionary can be trusted. Here it is: two crafted words of 17 bytes can make every seed fail, and the error doesn't name them (stress.tests has a pair). If strangers can add words, long ones need another hash, and so a new format.
 
 ## Rules that must always hold
 1. Every word that I supplied gets its own pattern back.

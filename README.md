@@ -53,7 +53,7 @@ Eight words build in about a microsecond. To time your own machine, on ten vocab
     stet build bench/main.stet -o tmp/bench
     tmp/bench 1000000 10
 
-The hash (one multiplication for a word of 1 to 16 bytes, and XXH64 for any other) and the checksum (CRC-32) aren't cryptographic. Words that were crafted to collide could use up the seeds, and someone who edits a table can correct its checksum.
+The hash (one multiplication for a word of 1 to 16 bytes, and XXH64 for any other) and the checksum (CRC-32) aren't cryptographic. Two words that were crafted to collide can make `build` fail with `:out_of_seeds`, however many seeds it has, and someone who edits a table can correct its checksum.
 
 ## What's proved
 Building, for any list of up to 25 billion entries:

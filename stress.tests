@@ -152,3 +152,13 @@ test "two words with the same hash aren't a conflict, and only cost a seed if th
   agreeing = words.map(word => Entry { word, pattern: 6 })
   expect_every_pattern(try_seed(agreeing, seed) else panic("it stalled"), agreeing)
 }
+
+// XXH64, which hashes words of over 16 bytes, has collisions that no seed undoes. In these two, the
+// second eight bytes cancel the difference that the first eight made.
+test "two words that collide with every seed use up the seeds, unless they agree" {
+  words: List<Text> = ["\u{13}jg\0\u{7f}~\u{6}8p0U=\u{14}l\u{1}Ox", "3]fh#2t+p0U=e t8x"]
+  expect build(tagged(words)) fails :out_of_seeds(64)
+
+  agreeing = words.map(word => Entry { word, pattern: 6 })
+  expect_every_pattern(build(agreeing), agreeing)
+}
