@@ -30,7 +30,7 @@ The demo is a toy that hums the words that you give it:
     tmp/demo banana kangaroo
 
 ## How it works
-Each word hashes (hashing.stet) to three cells of three bits, whose XOR is its pattern (edges.stet). `build` hashes the words on all cores (buckets.stet), sets aside the repeats (repeats.stet), peels the hypergraph that the words make, and fills the cells in reverse order (peel.stet). If peeling stalls, it tries the next seed. At every size that was measured, the first seed worked over 75% of the time, and at a million words about 97%.
+Each word hashes (hashing.stet) to three cells of three bits, whose XOR is its pattern (edges.stet). `build` hashes the words on all cores (buckets.stet), sets aside the repeats (repeats.stet), peels the hypergraph that the words make, and fills the cells in reverse order (peel.stet). If peeling stalls, it tries the next seed. At every size that was measured, the first seed worked over 75% of the time for random words, and at a million words about 97%. Short words that follow a pattern, such as serial numbers, can do worse, but even the worst list that was tried worked with over half of the seeds.
 
 The number of words decides the layout (construction.stet):
 - Below 400,000, there are 1.23 cells for each word, and 32 more for the sake of tiny vocabularies.
@@ -67,12 +67,12 @@ Saving, loading and looking up:
 - A table that's saved and loaded again is the same table, and gives the same answers.
 - `load` refuses a saved table that has any one byte changed, is cut short, or has bytes added to its end.
 - A lookup makes exactly three reads of the table, one for each cell.
-- No bytes can crash `load`, and no word can crash `lookup`. The compiler also checks that `lookup` never allocates.
+- No bytes can crash `load`, and no word can crash `lookup`. The compiler also checks that `lookup` never allocates, though that doesn't cover JavaScript.
 
 The claims are on `build`, `lookup` and `load`, and in proved.stet. The lemmas are in proofs/.
 
 ### Where the proofs stop
-- They don't say that unlucky seeds are rare. Whether a seed is unlucky is defined by the package's own hash and layout, so a poor change to either would leave the proofs true.
+- They don't say that unlucky seeds are rare. Whether a seed is unlucky is defined by the package's own hash and layout, so a poor change to either would leave the proofs true. And by calculation, the 64-bit hash makes nearly every seed unlucky beyond about ten billion different words.
 - They don't say what a saved table's bytes mean. If `build`, `save`, `load` and `lookup` all changed together, only the tests would notice.
 - They say nothing about time, and assume that memory doesn't run out.
 - They assume the claims of Stet's libraries, and that work on several cores has the result of a plain loop.
