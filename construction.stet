@@ -222,7 +222,7 @@ simd fn solve_sections(buckets: Buckets, repeats: [List<Edge>], size: SectionSiz
     a_knot_is_a_tangle(graph.equations, buckets.equations, :sections(size), 0)
   }
 
-  graph.solve()
+  (try graph.peeled()).values()
 }
 
 // Returns a column of values for each lane.
@@ -262,7 +262,7 @@ simd fn solve_lane(buckets: Buckets, lane: Lane, repeats: [Edge], lanes: Lanes) 
     a_knot_is_a_tangle(graph.equations, buckets.equations, :lanes(lanes), lane)
   }
 
-  graph.solve()
+  (try graph.peeled()).values()
 }
 
 // It's quicker to add the repeats and take them away again than to pick them out of the buckets.

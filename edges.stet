@@ -62,6 +62,11 @@ pub fn hash_of(edge: Edge, lane: Lane) -> u64 { (edge & ~u64(7)) | u64(lane) }
 
 pub fn wanted_answer(edge: Edge) -> Cell { u8(edge & 7) }
 
+// What a word's three check cells have to XOR to, in as many low bits as they have. It comes from
+// the hash, so words that share one can't disagree about it. The hash is scrambled again, so that
+// words with the same three cells are no likelier than others to share a fingerprint.
+pub inline fn fingerprint(hash: u64) -> u16 { u16.wrap(splitmix.mix(hash)) }
+
 // The first copy of each equation.
 pub spec fn distinct(equations: [Equation]) -> [Equation] {
   decreases equations.size

@@ -2,12 +2,15 @@
 //
 // If only one edge touches a cell, that cell can be set last, to whatever makes the edge's answer
 // right. So the edge is set aside, or peeled, which may leave other cells with only one edge. If
-// every edge comes off like this, filling their cells in the reverse order satisfies them all.
+// every edge comes off like this, filling their cells in the reverse order satisfies them all. The
+// same order serves for the check cells.
 
 part proofs/links, proofs/peeling
 
 import ./cells { Cell, Lane }
-import ./edges { Edge, Equation, Layout, copies_in, equation_of, hash_of, places_of, wanted_answer }
+import ./edges {
+  Edge, Equation, Layout, copies_in, equation_of, fingerprint, hash_of, places_of, wanted_answer,
+}
 
 // How one of an edge's three cells sees that edge. From the top, it has:
 //
@@ -106,6 +109,13 @@ pub spec fn solves(values: [u8], equations: [Equation], layout: Layout) -> Bool 
     and every equation in equations { satisfies(values, equation, layout) }
 }
 
+// Whether an equation's three check cells XOR to its fingerprint.
+pub spec fn confirms(checks: [u16], equation: Equation, layout: Layout) -> Bool {
+  (a, b, c) = places(equation, layout)
+  checks.size == layout.graph_size()
+    and checks[a] ^ checks[b] ^ checks[c] == fingerprint(equation.hash)
+}
+
 pub spec data Group { equations: List<Equation> }
 
 pub spec fn is_part(part: [Equation], whole: [Equation]) -> Bool {
@@ -198,29 +208,54 @@ inline fn add_links(edit sums: [Link], layout: Layout, hash: u64, wanted: Cell, 
   claim is_shifted(old sums, sums, Equation { hash, wanted }, layout, times)
 
   (a, b, c) = places_of(hash, layout)
-  tail = (Int(wanted) << wanted_at) + 1
-  link = link_of(b - a, c - b, tail)
-  (b_link, c_link) = other_links(link, b - a, c - b, tail)
-  sums[a] = sums[a] +% times *% link
+  (a_link, b_link, c_link) = links_of(a, b, c, wanted)
+  sums[a] = sums[a] +% times *% a_link
   sums[b] = sums[b] +% times *% b_link
   sums[c] = sums[c] +% times *% c_link
 }
 
-// Returns a value for each cell, or none if peeling stalls, as it always does if two edges have the
-// same three cells.
-pub fn Graph.solve(take self) -> List<u8>? {
+// Returns an edge's link at each of its cells.
+inline fn links_of(a: Size, b: Size, c: Size, wanted: Cell) -> (Link, Link, Link) {
+  tail = (Int(wanted) << wanted_at) + 1
+  a_link = link_of(b - a, c - b, tail)
+  (b_link, c_link) = other_links(a_link, b - a, c - b, tail)
+  (a_link, b_link, c_link)
+}
+
+// A graph whose edges have all come off. Each has left its link in the cell that it was peeled
+// from.
+pub type Peeled {
+  pub readonly layout: Layout,
+  pub readonly equations: ProofOnly<List<Equation>>,
+  sums: List<Link>,
+  order: List<u32>,
+}
+  claim can_peel(@layout) and @sums.size == @layout.graph_size()
+  claim is_peeled(@equations, @layout, @sums, @order, [])
+
+// Returns none if peeling stalls, as it always does if two edges have the same three cells.
+pub fn Graph.peeled(take self) -> Peeled? {
   claim never panics
   claim terminates
-  claim if result is some(values) {
-    solves(values, @equations, @layout)
+  claim if result is some(peeled) {
+    peeled.layout == @layout and peeled.equations == @equations
   } else {
     has_knot(@equations, @layout)
   }
 
-  spec (equations, layout) = (@equations, @layout)
+  spec equations = @equations
+  layout = @layout
   var sums = take @sums
   order = try peel(edit sums, @edge_count, proof_only(equations), proof_only(layout))
-  fill(sums, order, proof_only(equations), proof_only(layout))
+  Peeled { layout, equations: proof_only(equations), sums, order }
+}
+
+// Returns a value for each cell.
+pub fn Peeled.values(self) -> List<u8> {
+  claim never panics
+  claim solves(result, @equations, @layout)
+
+  fill(@sums, @order, @equations, proof_only(@layout))
 }
 
 // Cells that have come to have one edge, which happens to each at most once.
@@ -377,6 +412,40 @@ simd fn fill(
     } by {
       filling_a_cell(equation, layout, sums, order, at, earlier, values)
     }
+  }
+
+  values
+}
+
+// A link has no room for a fingerprint. So this goes through some of a lane's edges again, and puts
+// each one's in `wanted`, at the cell that has its link.
+internal inline fn Peeled.place_fingerprints(self, edges: [Edge], lane: Lane, edit wanted: [u16]) {
+  proved require wanted.size == @layout.graph_size()
+  claim never panics
+
+  for edge in edges {
+    hash = hash_of(edge, lane)
+    (a, b, c) = places_of(hash, @layout)
+    (a_link, b_link, c_link) = links_of(a, b, c, wanted_answer(edge))
+
+    // Which of the three it is can't be predicted, so they're all written.
+    own = fingerprint(hash)
+    wanted[a] = if @sums[a] == a_link { own } else { wanted[a] }
+    wanted[b] = if @sums[b] == b_link { own } else { wanted[b] }
+    wanted[c] = if @sums[c] == c_link { own } else { wanted[c] }
+  }
+}
+
+// Returns a value for each check cell, once the fingerprints have been placed in `wanted`.
+internal simd fn Peeled.check_values(self, wanted: [u16]) -> List<u16> {
+  proved require wanted.size == @layout.graph_size()
+  claim never panics
+
+  var values = List.filled(@sums.size, u16(0))
+  for a in reverse @order {
+    (a_to_b, b_to_c) = steps_of(@sums[a])
+    b = a + a_to_b
+    values[a] = values[b] ^ values[b + b_to_c] ^ wanted[a]
   }
 
   values

@@ -2,10 +2,10 @@ import splitmix
 
 import ./edges { SectionSize, cells_of }
 
-fn solve(edges: [Edge], section_size: SectionSize) -> List<u8>? {
+fn solve(edges: [Edge], section_size: SectionSize) -> Peeled? {
   var graph = Graph(:sections(section_size))
   graph.add(edges, 0)
-  graph.solve()
+  graph.peeled()
 }
 
 // The plain version of peeling searches all the edges for one that has a cell to itself.
@@ -32,10 +32,14 @@ fn solves_like_plain_version(edges: [Edge], section_size: SectionSize) -> Bool {
   solved = solve(edges, section_size)
   expect (solved is not none) == can_be_peeled(edges, section_size)
 
-  cells = solved else return false
+  peeled = solved else return false
+  var wanted = List.filled(3 * section_size, u16(0))
+  peeled.place_fingerprints(edges, 0, edit wanted)
+  (cells, checks) = (peeled.values(), peeled.check_values(wanted))
   for edge in edges {
     (a, b, c) = cells_of(edge, section_size)
     expect u64(cells[a] ^ cells[b] ^ cells[c]) == edge % 8
+    expect checks[a] ^ checks[b] ^ checks[c] == fingerprint(edge / 8 * 8)
   }
 
   true
