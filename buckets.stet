@@ -7,8 +7,9 @@ part proofs/buckets
 import parallel
 
 import ./cells { Cells, Lane, lane_count }
+import ./checks { Checks }
 import ./edges {
-  Edge, Equation, Layout, answer, copies_in, edge_of, equation_of, hash_of, is_met, lane_of,
+  Edge, Equation, Layout, answer, copies_in, edge_of, equation_of, hash_of, is_met, lane_of, passes,
   wanted_answer,
 }
 import ./hashing { Hasher }
@@ -149,29 +150,39 @@ pub inline fn Buckets.map_lanes<T, E>(self, work: pure fn(Lane) -> T fails E) ->
   }
 }
 
-// Returns whether the cells give every edge the answer that's wanted for it.
-pub fn Buckets.are_answered(self, layout: Layout, cells: Cells) -> Bool {
-  require cells.count == layout.cell_count()
-  claim result == every equation in @equations { is_met(equation, layout, cells) }
+// Returns whether the cells give every edge the answer that's wanted for it, and the check cells
+// pass it.
+pub fn Buckets.are_answered(self, layout: Layout, cells: Cells, checks: Checks) -> Bool {
+  require cells.count == layout.cell_count(), checks.count == layout.cell_count()
+  claim result == every equation in @equations { is_met(equation, layout, cells, checks) }
 
-  proof every_edge_is_an_equation(@batches, @equations, @range_bits, layout, cells)
-  parallel.map(@batches, batch => is_answered(batch, layout, cells)).all(is_right => is_right)
+  proof every_edge_is_an_equation(@batches, @equations, @range_bits, layout, cells, checks)
+  parallel
+    .map(@batches, batch => is_answered(batch, layout, cells, checks))
+    .all(is_right => is_right)
 }
 
-simd fn is_answered(batch: Batch, layout: Layout, cells: Cells) -> Bool {
-  require cells.count == layout.cell_count()
-  claim result == every at, bucket in batch { are_met(bucket, at, layout, cells) }
+simd fn is_answered(batch: Batch, layout: Layout, cells: Cells, checks: Checks) -> Bool {
+  require cells.count == layout.cell_count(), checks.count == layout.cell_count()
+  claim result == every at, bucket in batch { are_met(bucket, at, layout, cells, checks) }
 
   for at, bucket in batch {
-    if not is_bucket_answered(bucket, at % lane_count, layout, cells) { return false }
+    if not is_bucket_answered(bucket, at % lane_count, layout, cells, checks) { return false }
   }
 
   true
 }
 
-inline fn is_bucket_answered(bucket: [Edge], lane: Lane, layout: Layout, cells: Cells) -> Bool {
-  require cells.count == layout.cell_count()
-  claim result == every edge in bucket { is_met(equation_of(edge, lane), layout, cells) }
+inline fn is_bucket_answered(
+  bucket: [Edge],
+  lane: Lane,
+  layout: Layout,
+  cells: Cells,
+  checks: Checks,
+) -> Bool {
+  require cells.count == layout.cell_count(), checks.count == layout.cell_count()
+  claim result == every edge in bucket { is_met(equation_of(edge, lane), layout, cells, checks) }
 
   bucket.all(edge => answer(hash_of(edge, lane), layout, cells) == wanted_answer(edge))
+    and (checks.bits == 0 or bucket.all(edge => passes(hash_of(edge, lane), layout, checks)))
 }

@@ -35,7 +35,9 @@ test "the check notices one wrong answer in any batch" {
   words = numbered_words(smallest_batch + 1)
   var entries = words.map(word => Entry { word, pattern: 0 })
   zeros = Cells.of([0, 0, 0])
-  expect Buckets.of(entries, Hasher(:quick, 0)).are_answered(:sections(1), zeros)
+  expect Buckets.of(entries, Hasher(:quick, 0))
+    .are_answered(:sections(1), zeros, Checks.of(0, 3, []))
   entries[each(0, smallest_batch)].pattern = 4
-  expect not Buckets.of(entries, Hasher(:quick, 0)).are_answered(:sections(1), zeros)
+  expect not Buckets.of(entries, Hasher(:quick, 0))
+    .are_answered(:sections(1), zeros, Checks.of(0, 3, []))
 }

@@ -22,16 +22,13 @@ pub fn checks_size(bits: CheckBits, count: Size) -> Int {
 
 pub inline fn low_bits(value: u16, bits: CheckBits) -> u16 { value & u16((1 << bits) - 1) }
 
-// What a table of `count` cells has if it has no check bits.
-pub fn Checks.empty(count: Size) -> Checks { Checks { bits: 0, count, bytes: [] } }
+// Packs the low bits of `count` values. With no check bits, it needs none of them.
+pub simd fn Checks.of(bits: CheckBits, count: Size, values: [u16]) -> Checks {
+  require values.size == if bits == 0 { 0 } else { count }
 
-// Packs the low bits of each value.
-pub simd fn Checks.of(bits: CheckBits, values: [u16]) -> Checks {
-  require bits > 0
-
-  var bytes = List.filled(checks_size(bits, values.size), u8(0))
+  var bytes = List.filled(checks_size(bits, count), u8(0))
   for at, value in values { write_at(edit bytes, bits * at, low_bits(value, bits)) }
-  Checks { bits, count: values.size, bytes }
+  Checks { bits, count, bytes }
 }
 
 pub fn Checks.from_bytes(bits: CheckBits, count: Size, bytes: [u8]) -> Checks {

@@ -4,13 +4,14 @@ part proofs/construction
 
 import ./buckets { Buckets }
 import ./cells { Cells, Lane, cell_in, lane_count }
+import ./checks { CheckBits, Checks }
 import ./edges {
-  Edge, Equation, Lanes, Layout, SectionSize, cells_of, copies_in, distinct, equation_of, is_met,
-  lane_of,
+  Edge, Equation, Lanes, Layout, SectionSize, answer, cells_of, copies_in, distinct, equation_of,
+  is_met, lane_of,
 }
 import ./peel {
-  Graph, Group, a_part_is_no_larger, can_peel, has_knot, is_knot, is_part, places, satisfies,
-  solves,
+  Graph, Group, Peeled, a_part_is_no_larger, can_peel, confirms, has_knot, is_knot, is_part, places,
+  satisfies, solves,
 }
 import ./repeats { Clash, Finder, has_clash, joined }
 
@@ -154,16 +155,27 @@ fn repeats_in_lane(buckets: Buckets, lane: Lane) -> List<Edge> fails Clash {
   finder.repeats
 }
 
-// Returns cells that give each edge its answer, or none if peeling stalls. `repeats` has each
-// lane's extra copies of edges.
-internal fn solve(buckets: Buckets, repeats: [List<Edge>], layout: Layout) -> Cells? {
+// What one hypergraph's cells hold, before they're packed. `checks` is empty if it has no check
+// bits.
+data Values { answers: List<u8>, checks: List<u16> }
+
+// Returns cells that give each edge its answer and check cells that pass it, or none if peeling
+// stalls. `repeats` has each lane's extra copies of edges.
+internal fn solve(
+  buckets: Buckets,
+  repeats: [List<Edge>],
+  layout: Layout,
+  bits: CheckBits,
+) -> (Cells, Checks)? {
   proved require can_peel(layout), repeats.size == lane_count
   proved require every lane, edges in repeats { are_spare(edges, lane, buckets.equations) }
   claim never panics
   claim terminates
-  claim if result is some(cells) {
+  claim if result is some((cells, checks)) {
     cells.count == layout.cell_count()
-      and every equation in buckets.equations { is_met(equation, layout, cells) }
+      and checks.count == layout.cell_count()
+      and checks.bits == bits
+      and every equation in buckets.equations { is_met(equation, layout, cells, checks) }
   }
 
   claim if result is none and are_all_repeats(repeats, buckets.equations) {
@@ -172,32 +184,39 @@ internal fn solve(buckets: Buckets, repeats: [List<Edge>], layout: Layout) -> Ce
 
   match layout {
     :sections(section_size) => {
-      values = try solve_sections(buckets, repeats, section_size)
-      cells = Cells.of(values)
-      prove every equation in buckets.equations { is_met(equation, layout, cells) } by {
-        sections_are_read_back(equation, section_size, values, cells)
+      values = try solve_sections(buckets, repeats, section_size, bits)
+      cells = Cells.of(values.answers)
+      checks = Checks.of(bits, cells.count, values.checks)
+      prove every equation in buckets.equations { is_met(equation, layout, cells, checks) } by {
+        sections_are_read_back(equation, section_size, values.answers, cells)
       }
 
-      cells
+      (cells, checks)
     }
 
     :lanes(lanes) => {
-      columns = try solve_lanes(buckets, repeats, lanes)
+      (columns, check_values) = try solve_lanes(buckets, repeats, lanes, bits)
       cells = Cells.of_lanes(lanes.row_count(), columns)
-      prove every equation in buckets.equations { is_met(equation, layout, cells) } by {
+      checks = Checks.of(bits, cells.count, check_values)
+      prove every equation in buckets.equations { is_met(equation, layout, cells, checks) } by {
         lanes_are_read_back(equation, lanes, columns[lane_of(equation.hash)], cells)
       }
 
-      cells
+      (cells, checks)
     }
   }
 }
 
-simd fn solve_sections(buckets: Buckets, repeats: [List<Edge>], size: SectionSize) -> List<u8>? {
+simd fn solve_sections(
+  buckets: Buckets,
+  repeats: [List<Edge>],
+  size: SectionSize,
+  bits: CheckBits,
+) -> Values? {
   proved require can_peel(:sections(size)), repeats.size == lane_count
   proved require every lane, edges in repeats { are_spare(edges, lane, buckets.equations) }
   claim never panics
-  claim if result is some(values) { solves(values, buckets.equations, :sections(size)) }
+  claim if result is some(values) { solves(values.answers, buckets.equations, :sections(size)) }
   claim if result is none and are_all_repeats(repeats, buckets.equations) {
     is_tangled(buckets.equations, :sections(size))
   }
@@ -222,15 +241,21 @@ simd fn solve_sections(buckets: Buckets, repeats: [List<Edge>], size: SectionSiz
     a_knot_is_a_tangle(graph.equations, buckets.equations, :sections(size), 0)
   }
 
-  (try graph.peeled()).values()
+  values_of(try graph.peeled(), buckets, 0, lane_count, bits)
 }
 
-// Returns a column of values for each lane.
-fn solve_lanes(buckets: Buckets, repeats: [List<Edge>], lanes: Lanes) -> List<List<u8>>? {
+// Returns a column of values for each lane, and the values of all the check cells, a lane at a
+// time.
+fn solve_lanes(
+  buckets: Buckets,
+  repeats: [List<Edge>],
+  lanes: Lanes,
+  bits: CheckBits,
+) -> (List<List<u8>>, List<u16>)? {
   proved require can_peel(:lanes(lanes)), repeats.size == lane_count
   proved require every lane, edges in repeats { are_spare(edges, lane, buckets.equations) }
   claim never panics
-  claim if result is some(columns) {
+  claim if result is some((columns, _)) {
     columns.size == lane_count
       and every lane, column in columns { solves_lane(column, lane, buckets.equations, lanes) }
   }
@@ -239,18 +264,28 @@ fn solve_lanes(buckets: Buckets, repeats: [List<Edge>], lanes: Lanes) -> List<Li
     is_tangled(buckets.equations, :lanes(lanes))
   }
 
-  var columns = List<List<u8>>()
-  for column in take buckets.map_lanes(lane => solve_lane(buckets, lane, repeats[lane], lanes)) {
-    columns.push(try column)
+  var columns = List<List<u8>>(), checks = List<u16>()
+  for solved in take buckets.map_lanes(
+    lane => solve_lane(buckets, lane, repeats[lane], lanes, bits)
+  ) {
+    values = try solved
+    checks.extend(values.checks)
+    columns.push(values.answers)
   }
 
-  columns
+  (columns, checks)
 }
 
-simd fn solve_lane(buckets: Buckets, lane: Lane, repeats: [Edge], lanes: Lanes) -> List<u8>? {
+simd fn solve_lane(
+  buckets: Buckets,
+  lane: Lane,
+  repeats: [Edge],
+  lanes: Lanes,
+  bits: CheckBits,
+) -> Values? {
   proved require can_peel(:lanes(lanes)), are_spare(repeats, lane, buckets.equations)
   claim never panics
-  claim if result is some(column) { solves_lane(column, lane, buckets.equations, lanes) }
+  claim if result is some(values) { solves_lane(values.answers, lane, buckets.equations, lanes) }
   claim if result is none and are_repeats(repeats, lane, buckets.equations) {
     is_tangled(buckets.equations, :lanes(lanes))
   }
@@ -262,7 +297,30 @@ simd fn solve_lane(buckets: Buckets, lane: Lane, repeats: [Edge], lanes: Lanes) 
     a_knot_is_a_tangle(graph.equations, buckets.equations, :lanes(lanes), lane)
   }
 
-  (try graph.peeled()).values()
+  values_of(try graph.peeled(), buckets, lane, lane + 1, bits)
+}
+
+// Fills the cells of the hypergraph that has the edges of the lanes `first..end`.
+inline fn values_of(
+  peeled: Peeled,
+  buckets: Buckets,
+  first: Lane,
+  end: Size,
+  bits: CheckBits,
+) -> Values {
+  require end <= lane_count
+
+  answers = peeled.values()
+  if bits == 0 { return Values { answers, checks: [] } }
+
+  var wanted = List.filled(answers.size, u16(0))
+  for lane in first..end {
+    for range in 0..buckets.range_count() {
+      for part in buckets.parts(lane, range) { peeled.place_fingerprints(part, lane, edit wanted) }
+    }
+  }
+
+  Values { answers, checks: peeled.check_values(wanted) }
 }
 
 // It's quicker to add the repeats and take them away again than to pick them out of the buckets.

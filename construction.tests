@@ -1,4 +1,4 @@
-import ./edges { answer, lane_of }
+import ./edges { answer, lane_of, passes }
 import ./hashing { Hasher }
 import ./stress { Entry }
 import ./vocabulary { numbered_words, tagged }
@@ -9,15 +9,17 @@ test "lanes give every edge its answer, with or without repeats, and most seeds 
   entries = tagged(words)
   merged = entries + entries[..entries.size / 3] + entries[..entries.size / 20]
   layout = Layout.lanes(lanes_for(words.size + 100))
+  bits: CheckBits = each(0, 1, 11, 16)
   var solved = 0
   for seed in 0..10 {
     hasher = Hasher(:quick, u32(seed))
-    cells = solve_all(entries, hasher, layout)
-    expect solve_all(merged, hasher, layout) == cells
+    cells = solve_all(entries, hasher, layout, bits)
+    expect solve_all(merged, hasher, layout, bits) == cells
 
-    found = cells else continue
+    (found, checks) = cells else continue
     for entry in entries {
       expect answer(hasher.hash(entry.word), layout, found) == entry.pattern
+      expect passes(hasher.hash(entry.word), layout, checks)
     }
 
     solved += 1
@@ -26,9 +28,14 @@ test "lanes give every edge its answer, with or without repeats, and most seeds 
   expect solved >= 7
 }
 
-fn solve_all(entries: [Entry], hasher: Hasher, layout: Layout) -> Cells? {
+fn solve_all(
+  entries: [Entry],
+  hasher: Hasher,
+  layout: Layout,
+  bits: CheckBits,
+) -> (Cells, Checks)? {
   buckets = Buckets.of(entries, hasher)
-  solve(buckets, repeats_in(buckets), layout)
+  solve(buckets, repeats_in(buckets), layout, bits)
 }
 
 test "a stall in any one lane fails the table" {
@@ -38,8 +45,19 @@ test "a stall in any one lane fails the table" {
   entry = Entry { word: words[0], pattern: 5 }
   layout = Layout.lanes(lanes_for(1000))
   no_repeats = List.filled(lane_count, List<Edge>())
-  expect solve(Buckets.of([entry], hasher), no_repeats, layout) is not none
-  expect solve(Buckets.of([entry, entry], hasher), no_repeats, layout) is none
+  expect solve(Buckets.of([entry], hasher), no_repeats, layout, each(0, 8)) is not none
+  expect solve(Buckets.of([entry, entry], hasher), no_repeats, layout, each(0, 8)) is none
+}
+
+test "the last defense notices check cells that would turn a word away" {
+  words = numbered_words(10)
+  buckets = Buckets.of(tagged(words), Hasher(:quick, 0))
+  layout = layout_for(1000)
+  (cells, checks) = solve(buckets, repeats_in(buckets), layout, 8) else panic("it stalled")
+  expect buckets.are_answered(layout, cells, checks)
+
+  blank = Checks.of(8, cells.count, List.filled(cells.count, u16(0)))
+  expect not buckets.are_answered(layout, cells, blank)
 }
 
 test "no table has more cells than sections would take" {

@@ -9,6 +9,7 @@ must not panic
 import splitmix
 
 import ./cells { Cell, Cells, Lane, lane_count }
+import ./checks { Checks, low_bits }
 
 // This is the most that keeps a count of cells within Size.
 pub type SectionSize = Int where 1 <= it <= 1 << 54
@@ -132,10 +133,13 @@ pub inline fn places_of(hash: u64, layout: Layout) -> (Size, Size, Size) {
   }
 }
 
-pub spec fn is_met(equation: Equation, layout: Layout, cells: Cells) -> Bool {
+pub spec fn is_met(equation: Equation, layout: Layout, cells: Cells, checks: Checks) -> Bool {
   opaque
 
-  cells.count == layout.cell_count() and answer(equation.hash, layout, cells) == equation.wanted
+  cells.count == layout.cell_count()
+    and checks.count == layout.cell_count()
+    and answer(equation.hash, layout, cells) == equation.wanted
+    and passes(equation.hash, layout, checks)
 }
 
 // Returns the XOR of a word's three cells.
@@ -152,6 +156,28 @@ pub inline fn answer(hash: u64, layout: Layout, cells: Cells) -> Cell {
       (a, b, c) = cells_of(hash, section_size)
       cells.get(a) ^ cells.get(b) ^ cells.get(c)
     }
+  }
+}
+
+// Returns whether a word's three check cells XOR to its fingerprint, as any word's do if they have
+// no bits. A row of check cells is too wide for one load, so they're stored a lane at a time.
+pub inline fn passes(hash: u64, layout: Layout, checks: Checks) -> Bool {
+  require checks.count == layout.cell_count()
+
+  if checks.bits == 0 { return true }
+  (a, b, c) = places_of(hash, layout)
+  start = graph_start(hash, layout)
+  checks.get(start + a) ^ checks.get(start + b) ^ checks.get(start + c)
+    == low_bits(fingerprint(hash), checks.bits)
+}
+
+// Returns how many check cells come before those of a word's hypergraph.
+pub inline fn graph_start(hash: u64, layout: Layout) -> Size {
+  claim result + layout.graph_size() <= layout.cell_count()
+
+  match layout {
+    :sections(_) => 0
+    :lanes(lanes) => lane_of(hash) * lanes.row_count()
   }
 }
 

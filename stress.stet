@@ -173,11 +173,11 @@ fn try_seed(entries: [Entry], seed: u32) -> Table? fails BuildError {
   edge_count = construction.count_without(repeats, entries.size, buckets.equations)
   layout = construction.layout_for(edge_count)
   proof a_word_has_one_equation(entries, hasher)
-  cells = try construction.solve(buckets, repeats, layout)
+  (cells, checks) = try construction.solve(buckets, repeats, layout, 0)
 
   // This is proved to pass. But a table can't be mended once it's in a toy, so each one is still
   // tried on all of its words first.
-  if not buckets.are_answered(layout, cells) {
+  if not buckets.are_answered(layout, cells, checks) {
     panic("a bug in construction gave a word the wrong pattern")
   }
 

@@ -130,9 +130,9 @@ proof fn a_bucket_has_it(
     == any batch in batches { part_in(batch, bucket).has(edge) }
 }
 
-spec fn are_met(edges: [Edge], bucket: Size, layout: Layout, cells: Cells) -> Bool {
+spec fn are_met(edges: [Edge], bucket: Size, layout: Layout, cells: Cells, checks: Checks) -> Bool {
   every edge in edges {
-    is_met(equation_of(edge, bucket % lane_count), layout, cells)
+    is_met(equation_of(edge, bucket % lane_count), layout, cells, checks)
   }
 }
 
@@ -142,27 +142,30 @@ proof fn every_edge_is_an_equation(
   range_bits: RangeBits,
   layout: Layout,
   cells: Cells,
+  checks: Checks,
 ) {
   require are_sorted_into(batches, equations, range_bits)
-  claim (every equation in equations { is_met(equation, layout, cells) })
+  claim (every equation in equations { is_met(equation, layout, cells, checks) })
     == every batch in batches {
-      every at, bucket in batch { are_met(bucket, at, layout, cells) }
+      every at, bucket in batch { are_met(bucket, at, layout, cells, checks) }
     }
 
-  if every equation in equations { is_met(equation, layout, cells) } {
+  if every equation in equations { is_met(equation, layout, cells, checks) } {
     prove every batch in batches {
-      every at, bucket in batch { are_met(bucket, at, layout, cells) }
+      every at, bucket in batch { are_met(bucket, at, layout, cells, checks) }
     } by {
-      prove every edge in bucket { is_met(equation_of(edge, at % lane_count), layout, cells) } by {
+      prove every edge in bucket {
+        is_met(equation_of(edge, at % lane_count), layout, cells, checks)
+      } by {
         a_bucket_has_it(batches, equations, range_bits, at, equation_of(edge, at % lane_count))
       }
     }
   }
 
   if every batch in batches {
-    every at, bucket in batch { are_met(bucket, at, layout, cells) }
+    every at, bucket in batch { are_met(bucket, at, layout, cells, checks) }
   } {
-    prove every equation in equations { is_met(equation, layout, cells) } by {
+    prove every equation in equations { is_met(equation, layout, cells, checks) } by {
       at = bucket_of(equation.hash, range_bits)
       a_bucket_has_it(batches, equations, range_bits, at, equation)
     }

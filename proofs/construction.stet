@@ -55,7 +55,7 @@ proof fn low_bits_xor(a: u8, b: u8, c: u8, wanted: u8) {
 proof fn sections_are_read_back(equation: Equation, size: SectionSize, values: [u8], cells: Cells) {
   require satisfies(values, equation, :sections(size)), cells.count == values.size
   require every at, value in values { cells.get(at) == value & 7 }
-  claim is_met(equation, :sections(size), cells)
+  claim answer(equation.hash, :sections(size), cells) == equation.wanted
 
   (a, b, c) = cells_of(equation.hash, size)
   prove places(equation, :sections(size)) == (a, b, c)
@@ -69,7 +69,7 @@ proof fn lanes_are_read_back(equation: Equation, lanes: Lanes, column: [u8], cel
     cell_in(cells.row(row), lane_of(equation.hash)) == value & 7
   }
 
-  claim is_met(equation, :lanes(lanes), cells)
+  claim answer(equation.hash, :lanes(lanes), cells) == equation.wanted
 
   unfold places(equation, :lanes(lanes))
 }
