@@ -3,8 +3,9 @@
 //     toy = stress.build([Entry { word: "apple", pattern: 0 }, Entry { word: "banana", pattern: 1 }])
 //     pattern = toy.lookup("banana")
 //
-// Careful: a table stores none of its words, so it can't tell that a word is unknown. Looking one
-// up gives an arbitrary pattern, and not an error.
+// Careful: a table stores none of its words, so looking up an unknown one gives an arbitrary
+// pattern, and not an error. If the table has check bits, `find` can tell most of them, but not
+// all.
 
 pub module
 
@@ -12,8 +13,9 @@ part saving, proofs/stress
 
 import ./buckets { Buckets, equations_of }
 import ./cells { Cells }
+import ./checks { Checks }
 import ./construction
-import ./edges { Layout, answer, distinct }
+import ./edges { Layout, answer, distinct, passes }
 import ./hashing { Hasher }
 
 // One of eight stress patterns. What each number means is up to you.
@@ -24,6 +26,9 @@ pub data Entry { word: Str, pattern: Pattern }
 
 // A table records its seed in 32 bits.
 pub type SeedCount = Int where 1 <= it <= 1 << 32
+
+// How many bits a table spends in each cell on telling unknown words from its own, from 0 to 16.
+pub type CheckBits = checks.CheckBits
 
 // The longest list that `build` takes. Its entries alone would fill 600 GB.
 pub const most_entries = construction.most_edges
@@ -42,8 +47,10 @@ BuildError is Shown {
   }
 }
 
-pub type Table { hasher: Hasher, layout: Layout, cells: Cells }
-  where cells.count == layout.cell_count(), hasher.method is :quick or layout is :sections(_)
+pub type Table { hasher: Hasher, layout: Layout, cells: Cells, checks: Checks }
+  where cells.count == layout.cell_count(),
+    checks.count == layout.cell_count(),
+    hasher.method is :quick or (layout is :sections(_) and checks.bits == 0)
 
 // Whether no word has two different patterns.
 pub spec fn agree(entries: [Entry]) -> Bool {
@@ -136,11 +143,29 @@ fn too_many_entries() -> never { panic("a stress table takes at most 25 billion 
 // Careful: any other word gets an arbitrary pattern, which looks just like a real answer.
 pub fn Table.lookup(self, word: Str) -> Pattern {
   claim Cells.get.calls.size + Cells.row.calls.size == 3
+  claim Checks.get never called
   claim never allocates
   claim never panics
 
   answer(@hasher.hash(word), @layout, @cells)
 }
+
+// Returns the pattern that `lookup` gives, or none if the table can tell that `word` is unknown.
+//
+// Careful: none is certain, but a pattern isn't. With k check bits, about one in 2^k unknown words
+// still gets an arbitrary pattern. With no check bits, they all do.
+pub fn Table.find(self, word: Str) -> Pattern? {
+  claim if result is some(pattern) { pattern == @lookup(word) } else { @check_bits() > 0 }
+  claim Cells.get.calls.size + Cells.row.calls.size + Checks.get.calls.size <= 6
+  claim never allocates
+  claim never panics
+
+  hash = @hasher.hash(word)
+  if not passes(hash, @layout, @checks) { return none }
+  answer(hash, @layout, @cells)
+}
+
+pub fn Table.check_bits(self) -> CheckBits { @checks.bits }
 
 // Returns none if this seed doesn't work.
 fn try_seed(entries: [Entry], seed: u32) -> Table? fails BuildError {
@@ -181,7 +206,7 @@ fn try_seed(entries: [Entry], seed: u32) -> Table? fails BuildError {
     panic("a bug in construction gave a word the wrong pattern")
   }
 
-  Table { hasher, layout, cells }
+  Table { hasher, layout, cells, checks }
 }
 
 // Finds the first entry that contradicts an earlier one.

@@ -11,7 +11,10 @@ pub fn tagged(words: [Text]) -> List<Entry> {
 }
 
 pub fn expect_every_pattern(toy: Table, entries: [Entry]) {
-  for entry in entries { expect toy.lookup(entry.word) == entry.pattern }
+  for entry in entries {
+    expect toy.lookup(entry.word) == entry.pattern
+    expect toy.find(entry.word) == entry.pattern
+  }
 }
 
 // Two words of each size that the hash treats in its own way, and of the sizes between. The saved

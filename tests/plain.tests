@@ -126,7 +126,7 @@ test "a table in format 1 gives the answers that it always did, even for unknown
   expect toy.save() == plain.save()
 }
 
-// The rest of this file reads formats 2 and 3 the slow way, so that a change to them is noticed.
+// The rest of this file reads formats 2 to 5 the slow way, so that a change to them is noticed.
 
 fn number_in(bytes: [u8]) -> u64 {
   var number: u64 = 0
@@ -195,5 +195,48 @@ test "so does format 3 with each window that `build` can choose" {
   for word in numbered_words(200) {
     expect toy.lookup(word)
       == plain_answer(packed, plain_lanes(plain_hash(word, 9), starts, window))
+  }
+}
+
+fn plain_passes(packed: [u8], bits: Size, cells: [Size], hash: u64) -> Bool {
+  for k in 0..bits {
+    ones = cells.count(cell => (packed[(bits * cell + k) / 8] >> ((bits * cell + k) % 8)) % 2 == 1)
+    if ones % 2 != Int((splitmix.mix(hash) >> k) % 2) { return false }
+  }
+
+  true
+}
+
+test "formats 4 and 5 give the plain reader's answers, with any number of check bits" {
+  set_time_limit(120s)
+  (version, bits) = (u8(each(4, 5)), each(1..=16))
+  (starts, window, rows) = (13, 4, 21)
+  var rng = random.new(1)
+  (packed, checks) = (rng.bytes(3 * rows + 1), rng.bytes(bits * rows + 3))
+  layout = if version == 4 { 8 * rows / 3 } else { starts + (window << 32) }
+  toy = load(forged(version, 9, u64(layout), concat([[u8(bits)], packed, checks])))
+
+  // With many check bits, it takes a lot of words for a few to get through.
+  var asked = 0, passed = 0
+  while asked < 200 or passed < 2 {
+    word = "word{asked}"
+    hash = plain_hash(word, 9)
+    cells = if version == 4 {
+      plain_sections(hash, 8 * rows / 3)
+    } else {
+      plain_lanes(hash, starts, window)
+    }
+
+    check_cells =
+      cells.map(cell => Size(if version == 4 { cell } else { cell % 8 * rows + cell / 8 }))
+    expect toy.lookup(word) == plain_answer(packed, cells)
+    if plain_passes(checks, bits, check_cells, hash) {
+      expect toy.find(word) == plain_answer(packed, cells)
+      passed += 1
+    } else {
+      expect toy.find(word) is none
+    }
+
+    asked += 1
   }
 }

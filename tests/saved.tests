@@ -65,14 +65,14 @@ test "a header that lies is refused, even with a correct checksum" {
   expect load(forged(each(1, 2), 0, lie, cells)) fails :wrong_size
   expect load(forged(each(1, 2), 0, 0, [0])) fails :wrong_size
   expect load(forged(0, 0, 8, cells)) fails :unknown_version(0)
-  expect load(forged(4, 0, 8, cells)) fails :unknown_version(4)
+  expect load(forged(6, 0, 8, cells)) fails :unknown_version(6)
   expect load("a list of words, and not a table") fails :not_a_table
 }
 
 test "each refusal says what's wrong" {
   expect "{LoadError.not_a_table}" == "this isn't a stress table"
-  expect "{LoadError.unknown_version(4)}"
-    == "the stress table has version 4, and only 1 to 3 are known"
+  expect "{LoadError.unknown_version(6)}"
+    == "the stress table has version 6, and only 1 to 5 are known"
   expect "{LoadError.wrong_size}"
     == "the stress table is damaged: its size doesn't match its header"
   expect "{LoadError.bad_checksum}" == "the stress table is damaged: its checksum doesn't match"
@@ -96,6 +96,26 @@ test "a header for lanes is read as the format says, and refused if it lies" (se
   }
 }
 
+test "a header with check bits is read as the format says, and refused if it lies" (seed: u32) {
+  // Both layouts have 24 cells, so each check bit takes three bytes.
+  (version, layout) = each((u8(4), u64(8)), (u8(5), u64(1 + (1 << 32))))
+  for bits in 0..=255 {
+    saved = forged(version, seed, layout, [u8(bits)] + List.filled(10 + 3 * bits + 3, u8(5)))
+    if 1 <= bits <= 16 {
+      expect load(saved).check_bits() == bits
+      expect load(saved).save() == saved
+    } else {
+      expect load(saved) fails :wrong_size
+    }
+
+    expect load(
+      forged(version, seed, layout, [u8(bits)] + List.filled(10, u8(5)))
+    ) fails :wrong_size
+  }
+
+  expect load(forged(version, seed, layout, [])) fails :wrong_size
+}
+
 // Toys keep their tables for years, so a change to the hash or the layout has to fail this test.
 test "a table that version 1 saved still gives its answers" {
   header = "5354525301010000000e00000000000000"
@@ -103,6 +123,7 @@ test "a table that version 1 saved still gives its answers" {
   toy = load(codec.from_hex("{header}{cells}febc82fa") else panic("that isn't hex"))
   words = "bear rabbit giraffe elephant banana kangaroo rhinoceros armadillo".words()
   expect words.map(word => Int(toy.lookup(word))) == [0, 1, 2, 3, 4, 5, 6, 7]
+  expect toy.check_bits() == 0
 }
 
 // The second release wrote these, with seed 1. Never write them again: add a file for a new format.
@@ -116,6 +137,7 @@ fn expect_old_answers(saved: [u8], numbered_count: Size, for_unknown_words: [Int
   expect_every_pattern(toy, tagged(words))
   expect List.filled_by(20, n => Int(toy.lookup("y".repeat(2 * n + 2)))) == for_unknown_words
   expect toy.save() == saved
+  expect toy.check_bits() == 0
 }
 
 test "a table that was saved in format 2 still gives its answers" {
