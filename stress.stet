@@ -89,13 +89,21 @@ pub spec fn is_unlucky(entries: [Entry], seed: u32) -> Bool {
 }
 
 // Whether this many bytes are at most four bits a word. A small table may have 36 bytes more.
-pub spec fn is_compact(bytes: Int, words: Int) -> Bool {
-  8 * (bytes - if words < 1000 { 36 } else { 0 }) <= 4 * words
+pub spec fn is_compact(bytes: Int, words: Int) -> Bool { is_compact_with(bytes, words, 0) }
+
+// Each check bit may add four thirds of a bit a word to that, and 12 bytes more to a small table.
+pub spec fn is_compact_with(bytes: Int, words: Int, check_bits: Int) -> Bool {
+  slack = if words < 1000 { 36 + 12 * check_bits } else { 0 }
+  3 * 8 * (bytes - slack) <= (3 * 4 + 4 * check_bits) * words
 }
 
 // Returns a table that gives each entry's word its pattern. It tries up to `max_seeds` seeds, and
 // most seeds work. An entry may be repeated, and the order of the entries makes no difference.
-pub fn build(entries: [Entry], max_seeds: SeedCount = 64) -> Table fails BuildError {
+//
+// Each check bit about halves the unknown words that `find` gives a pattern, and takes up to four
+// thirds of a bit for each word.
+pub fn build(entries: [Entry], max_seeds: SeedCount = 64, check_bits: CheckBits = 0) -> Table
+    fails BuildError {
   claim terminates
 
   // The limit is written out, so that lowering `most_entries` can't lower the promise with it.
@@ -104,6 +112,11 @@ pub fn build(entries: [Entry], max_seeds: SeedCount = 64) -> Table fails BuildEr
 
   claim if succeeds {
     every entry in entries { result.lookup(entry.word) == entry.pattern }
+  }
+
+  claim if succeeds {
+    result.check_bits() == check_bits
+      and every entry in entries { result.find(entry.word) == entry.pattern }
   }
 
   // A word with two patterns is always reported as that, and nothing else ever is.
@@ -122,14 +135,16 @@ pub fn build(entries: [Entry], max_seeds: SeedCount = 64) -> Table fails BuildEr
     fails
   }
 
-  claim if succeeds { is_compact(result.save().size, word_count(entries)) }
+  claim if succeeds {
+    is_compact_with(result.save().size, word_count(entries), check_bits)
+  }
 
   if entries.size > most_entries { too_many_entries() }
   for seed in 0..max_seeds {
     invariant seed == 0 or agree(entries)
     invariant every earlier in 0..seed { is_unlucky(entries, u32(earlier)) }
 
-    if try_seed(entries, u32(seed)) is some(built) { return built }
+    if try_seed(entries, u32(seed), check_bits) is some(built) { return built }
   }
 
   fail :out_of_seeds(max_seeds)
@@ -168,11 +183,16 @@ pub fn Table.find(self, word: Str) -> Pattern? {
 pub fn Table.check_bits(self) -> CheckBits { @checks.bits }
 
 // Returns none if this seed doesn't work.
-fn try_seed(entries: [Entry], seed: u32) -> Table? fails BuildError {
+fn try_seed(entries: [Entry], seed: u32, check_bits: CheckBits = 0) -> Table? fails BuildError {
   require entries.size <= most_entries
   claim never panics
   claim if succeeds and result is some(built) {
     every entry in entries { built.lookup(entry.word) == entry.pattern }
+  }
+
+  claim if succeeds and result is some(built) {
+    built.check_bits() == check_bits
+      and every entry in entries { built.find(entry.word) == entry.pattern }
   }
 
   claim fails == not agree(entries)
@@ -181,7 +201,9 @@ fn try_seed(entries: [Entry], seed: u32) -> Table? fails BuildError {
     fails :conflict(conflict) and is_first_conflict(entries, conflict)
   }
 
-  claim if succeeds and result is some(built) { is_compact(built.save().size, word_count(entries)) }
+  claim if succeeds and result is some(built) {
+    is_compact_with(built.save().size, word_count(entries), check_bits)
+  }
 
   hasher = Hasher(:quick, seed)
   buckets = Buckets.of(entries, hasher)
@@ -198,12 +220,12 @@ fn try_seed(entries: [Entry], seed: u32) -> Table? fails BuildError {
   edge_count = construction.count_without(repeats, entries.size, buckets.equations)
   layout = construction.layout_for(edge_count)
   proof a_word_has_one_equation(entries, hasher)
-  (cells, checks) = try construction.solve(buckets, repeats, layout, 0)
+  (cells, checks) = try construction.solve(buckets, repeats, layout, check_bits)
 
   // This is proved to pass. But a table can't be mended once it's in a toy, so each one is still
   // tried on all of its words first.
   if not buckets.are_answered(layout, cells, checks) {
-    panic("a bug in construction gave a word the wrong pattern")
+    panic("a bug in construction gave a word the wrong answer")
   }
 
   Table { hasher, layout, cells, checks }

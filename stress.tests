@@ -66,6 +66,20 @@ test "a stall is followed by a fresh seed, until they run out" {
   expect "{BuildError.out_of_seeds(1)}" == "no table was found with max_seeds = 1"
 }
 
+test "check bits change neither the seed that works, nor the cells, nor an error" {
+  words = unlucky_words()
+  entries = tagged(words)
+  plain = build(entries)
+  for bits in 1..=16 {
+    toy = build(entries, check_bits: bits)
+    expect toy.hasher == plain.hasher and toy.cells == plain.cells
+    expect build(entries, max_seeds: 2, check_bits: bits) fails :out_of_seeds(2)
+    expect build(entries + [Entry { word: "word1", pattern: 5 }], check_bits: bits) fails :conflict(
+      Conflict { word: "word1", first: 1, second: 5 }
+    )
+  }
+}
+
 // The proofs say that a seed works unless it makes a knot, but not that knots are rare. A worse
 // hash or a tighter layout would only show here.
 test "most seeds work, at every scale" {
@@ -157,8 +171,9 @@ test "two words with the same hash aren't a conflict, and only cost a seed if th
 // second eight bytes cancel the difference that the first eight made.
 test "two words that collide with every seed use up the seeds, unless they agree" {
   words: List<Text> = ["\u{13}jg\0\u{7f}~\u{6}8p0U=\u{14}l\u{1}Ox", "3]fh#2t+p0U=e t8x"]
-  expect build(tagged(words)) fails :out_of_seeds(64)
+  check_bits: CheckBits = each(0, 1, 16)
+  expect build(tagged(words), check_bits: check_bits) fails :out_of_seeds(64)
 
   agreeing = words.map(word => Entry { word, pattern: 6 })
-  expect_every_pattern(build(agreeing), agreeing)
+  expect_every_pattern(build(agreeing, check_bits: check_bits), agreeing)
 }

@@ -3,6 +3,9 @@ import ./stress { Entry, Table }
 
 pub fn numbered_words(count: Size) -> List<Text> { List.filled_by(count, n => "word{n}") }
 
+// Returns w0, w1 and so on.
+pub fn short_words(count: Size) -> List<Text> { List.filled_by(count, n => "w{n}") }
+
 // Gives the words each of the eight patterns in turn.
 pub fn tagged(words: [Text]) -> List<Entry> {
   var entries = List<Entry>()

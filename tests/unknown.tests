@@ -1,0 +1,131 @@
+// Tables with check bits: the room that they take, and the unknown words that they let through.
+import codec
+
+import ../stress { CheckBits, Entry, Pattern, Table, build, load }
+import ../vocabulary { expect_every_pattern, short_words, tagged }
+
+fn two_entries() -> List<Entry> {
+  [Entry { word: "rabbit", pattern: 1 }, Entry { word: "banana", pattern: 4 }]
+}
+
+// Returns how many of `count` words get a pattern, each of which has to be the lookup's.
+fn let_through(toy: Table, count: Size, word_for: fn(Size) -> Text) -> Int {
+  var passed = 0
+  for n in 0..count {
+    word = word_for(n)
+    pattern = toy.find(word) else continue
+    expect pattern == toy.lookup(word)
+    passed += 1
+  }
+
+  passed
+}
+
+test "only 0 to 16 check bits are accepted" {
+  for bits in -20..300 { expect (CheckBits.of(bits) is not none) == (0 <= bits <= 16) }
+}
+
+test "with no check bits, a table is saved as it always was, and no word is unknown" {
+  saved = build(two_entries()).save()
+  expect codec.hex(saved)
+    == "5354525302000000000c00000000000000440000000000000000000000000000bd4c4464"
+  expect build(two_entries(), check_bits: 0).save() == saved
+
+  toy = load(saved)
+  expect toy.check_bits() == 0
+  expect toy.find("banana") == 4 and toy.find("Banana") == 0
+  expect let_through(toy, 1000, n => "w{n}") == 1000
+}
+
+test "two words with 16 check bits are known, and hardly any others are" {
+  toy = load(build(two_entries(), check_bits: 16).save())
+  expect toy.check_bits() == 16
+  expect_every_pattern(toy, two_entries())
+  expect let_through(toy, 100_000, n => "w{n}") <= 10
+}
+
+test "a table with check bits is refused with any byte changed, cut short, or with a byte added" {
+  saved = build(two_entries(), check_bits: each(1, 16)).save()
+  for at in 0..saved.size {
+    expect load(saved[..at]) fails _
+    var damaged = copy saved
+    for change in 1..=255 {
+      damaged[at] = saved[at] ^ u8(change)
+      expect load(damaged) fails _
+    }
+  }
+
+  for at in 0..=saved.size {
+    for byte in 0..=255 {
+      expect load(concat([saved[..at], [u8(byte)], saved[at..]])) fails _
+    }
+  }
+}
+
+test "any vocabulary is known with any check bits, before and after saving" (
+  patterns: Map<Text, Pattern>,
+  bits: CheckBits,
+) {
+  var entries = List<Entry>()
+  for word, pattern in patterns { entries.push(Entry { word, pattern }) }
+  toy = build(entries, check_bits: bits)
+  expect toy.check_bits() == bits
+  expect_every_pattern(toy, entries)
+  expect load(toy.save()) == toy
+}
+
+test "a million words with 8 check bits fit their room, and turn away near misses" {
+  set_time_limit(120s)
+  words = short_words(1_000_000)
+  entries = tagged(words)
+  saved = build(entries, check_bits: 8).save()
+  expect saved.size <= 1_833_333
+
+  toy = load(saved)
+  expect_every_pattern(toy, entries)
+  expect let_through(toy, 1_000_000, n => "W{n}") <= 4300
+  expect let_through(toy, 1_000_000, n => "w{n}s") <= 4300
+}
+
+test "a table of no words turns others away too" {
+  toy = build([], check_bits: 8)
+  expect toy.save().size <= 132
+  expect let_through(toy, 100_000, n => "w{n}") <= 500
+}
+
+test "each check bit about halves the near misses that get through, at every scale" {
+  set_time_limit(120s)
+  words = short_words(each(0, 1, 30, 1000, 50_000, 400_000))
+  bits = each(1..=16)
+  toy = build(tagged(words), check_bits: bits)
+  count = 1 << 17
+  expected = count >> bits
+  for passed in [
+    let_through(toy, count, n => "W{n}"),
+    let_through(toy, count, n => "w{n}s"),
+    let_through(toy, count, n => "w{n} is a much longer word"),
+  ] {
+    // That's at least five standard deviations.
+    expect (passed - expected).abs() <= 5 * (expected.isqrt() + 1)
+  }
+}
+
+test "small tables fit their room, on both sides of 1,000 words" {
+  set_time_limit(120s)
+  bits = each(0..=16)
+  for count in List.filled_by(100, n => n) + List.filled_by(30, n => 990 + n) {
+    words = short_words(count)
+    entries = tagged(words)
+    saved = build(entries, check_bits: bits).save()
+    expect saved.size <= count * (3 + bits) / 6 + if count < 1000 { 36 + 12 * bits } else { 0 }
+    expect_every_pattern(load(saved), entries)
+  }
+}
+
+test "repeats and order make no difference to the check cells, in either layout" {
+  set_time_limit(120s)
+  words = short_words(each(1, 500, 399_999, 400_000))
+  entries = tagged(words)
+  merged = entries.reversed() + entries[..entries.size / 3] + List.filled(70_000, entries[0])
+  expect build(merged, check_bits: 13).save() == build(entries, check_bits: 13).save()
+}
