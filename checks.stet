@@ -6,7 +6,9 @@
 
 must not panic
 
-pub type CheckBits = Int where 0 <= it <= 16
+pub const most_check_bits = 16
+
+pub type CheckBits = Int where 0 <= it <= most_check_bits
 
 pub type Checks {
   pub readonly bits: CheckBits,

@@ -13,7 +13,7 @@ part saving, proofs/stress
 
 import ./buckets { Buckets, equations_of }
 import ./cells { Cells }
-import ./checks { Checks }
+import ./checks { Checks, most_check_bits }
 import ./construction
 import ./edges { Layout, answer, distinct, passes }
 import ./hashing { Hasher }
@@ -44,6 +44,16 @@ BuildError is Shown {
       :conflict(c) => "\"{c.word}\" was given both pattern {c.first} and pattern {c.second}"
       :out_of_seeds(tried) => "no table was found with max_seeds = {tried}"
     }
+  }
+}
+
+// Even with no check bits, the saved table needs more bytes than the budget. This isn't a case of
+// BuildError, so that callers of `build` don't have to handle it.
+pub data OverBudget { budget: Int, needed: Int }
+
+OverBudget is Shown {
+  fn text(self) -> Text {
+    "the budget is {@budget} bytes, and the table needs {@needed} even with no check bits"
   }
 }
 
@@ -148,6 +158,25 @@ pub fn build(entries: [Entry], max_seeds: SeedCount = 64, check_bits: CheckBits 
   }
 
   fail :out_of_seeds(max_seeds)
+}
+
+// Returns the table that `build` makes with the most check bits that can be saved in `budget`
+// bytes. If `build` fails, so does this, whatever the budget.
+pub fn build_within(entries: [Entry], budget: Int, max_seeds: SeedCount = 64) -> Table
+    fails BuildError | OverBudget {
+  claim if succeeds { result.save().size <= budget }
+
+  // The layout depends on how many different words there are, which takes a build to find out.
+  plain = build(entries, max_seeds)
+  needed = saved_size(plain.layout, 0)
+  if needed > budget { fail OverBudget { budget, needed } }
+  for check_bits in reverse 1..=most_check_bits {
+    if saved_size(plain.layout, check_bits) <= budget {
+      return build(entries, max_seeds, check_bits)
+    }
+  }
+
+  plain
 }
 
 // This isn't a `require`, since callers that prove their guards would all have to test for it.

@@ -80,6 +80,13 @@ test "check bits change neither the seed that works, nor the cells, nor an error
   }
 }
 
+test "running out of seeds is reported whatever the budget" {
+  words = unlucky_words()
+  expect build_within(tagged(words), each(0, 100_000), max_seeds: 2) fails BuildError.out_of_seeds(
+    2
+  )
+}
+
 // The proofs say that a seed works unless it makes a knot, but not that knots are rare. A worse
 // hash or a tighter layout would only show here.
 test "most seeds work, at every scale" {
