@@ -1,14 +1,17 @@
 // A toy that hums the rhythm of each word on its command line.
-import stress { Entry }
+import stress { Entry, Pattern }
 
 // The package only knows the patterns as 0 to 7. This is what they mean to this toy.
 const rhythms: List<Text> = [
   "DUM", "DUM-da", "da-DUM", "DUM-da-da", "da-DUM-da", "da-da-DUM", "da-DUM-da-da", "da-da-DUM-da",
 ]
 
+// The room that this toy has for its table. What the patterns don't need goes to check bits.
+const free_bytes = 100
+
 // This runs at the factory, which has the dictionary.
 fn make_table() -> List<u8> {
-  stress.build([
+  entries = [
     Entry { word: "bear", pattern: 0 },
     Entry { word: "rabbit", pattern: 1 },
     Entry { word: "giraffe", pattern: 2 },
@@ -17,7 +20,13 @@ fn make_table() -> List<u8> {
     Entry { word: "kangaroo", pattern: 5 },
     Entry { word: "rhinoceros", pattern: 6 },
     Entry { word: "armadillo", pattern: 7 },
-  ]).save()
+  ]
+  stress.build_within(entries, free_bytes).save()
+}
+
+// Guesses the syllables from the length, and stresses the first, as most English words do.
+fn rule_of_thumb(word: Str) -> Pattern {
+  if word.size <= 4 { 0 } else if word.size <= 7 { 1 } else { 3 }
 }
 
 fn main() {
@@ -25,8 +34,15 @@ fn main() {
   saved = make_table()
   toy = stress.load(saved)
 
-  for word in Env.args() { Console.print("{word}: {rhythms[toy.lookup(word)]}") }
-  Console.print(
-    "The table is {saved.size} bytes. A word that isn't in it gets an arbitrary rhythm."
-  )
+  for word in Env.args() {
+    // "Unknown" is certain, but a pattern isn't, since a few unknown words get one too.
+    if toy.find(word) is some(pattern) {
+      Console.print("{word}: {rhythms[pattern]}")
+    } else {
+      Console.print("{word}: {rhythms[rule_of_thumb(word)]} (a guess)")
+    }
+  }
+
+  Console.print("The table is {saved.size} bytes, with {toy.check_bits()} check bits.")
+  Console.print("About 1 in {1 << toy.check_bits()} unknown words still gets an arbitrary rhythm.")
 }
