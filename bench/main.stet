@@ -1,8 +1,9 @@
 // Builds, saves and loads tables of made-up words, asks for every word in a shuffled order, and
 // prints the times. Each round has a fresh vocabulary, which is built once as it is and once as a
-// merged list in which one word in twenty comes again.
+// merged list in which one word in twenty comes again. `find` is also asked for each word in
+// capitals, which makes it unknown.
 import random
-import stress { Entry }
+import stress { CheckBits, Entry }
 import xxh
 
 // The time spent on each call, over all the rounds.
@@ -11,9 +12,11 @@ type Times {
   save: Duration = 0s,
   load: Duration = 0s,
   lookups: Duration = 0s,
+  known_finds: Duration = 0s,
+  unknown_finds: Duration = 0s,
 }
 
-type Tally { times: Times = Times {}, wrong_answers: Int = 0 }
+type Tally { times: Times = Times {}, wrong_answers: Int = 0, let_through: Int = 0 }
 
 // Returns `count` different words of 3 to 14 letters.
 fn made_up_words(count: Size, edit rng: random.Rng) -> List<Text> {
@@ -35,13 +38,24 @@ fn timed<T: Owned, E>(edit total: Duration, work: fn() -> T fails E) -> T fails 
 }
 
 // Takes one list from the factory to the toy, and returns the saved table.
-fn Tally.run(edit self, entries: [Entry], questions: [Entry]) -> List<u8> {
-  built = timed(edit @times.build, () => stress.build(entries))
+fn Tally.run(edit self, entries: [Entry], questions: [Entry], check_bits: CheckBits) -> List<u8> {
+  built = timed(edit @times.build, () => stress.build(entries, check_bits: check_bits))
   saved = timed(edit @times.save, () => built.save())
   toy = timed(edit @times.load, () => stress.load(saved))
   @wrong_answers += timed(
     edit @times.lookups,
     () => questions.count(question => toy.lookup(question.word) != question.pattern),
+  )
+
+  @wrong_answers += timed(
+    edit @times.known_finds,
+    () => questions.count(question => toy.find(question.word) != question.pattern),
+  )
+
+  unknown = questions.map(question => question.word.upper_ascii())
+  @let_through += timed(
+    edit @times.unknown_finds,
+    () => unknown.count(word => toy.find(word) is not none),
   )
 
   saved
@@ -54,18 +68,24 @@ fn Times.print(self, name: Str, rounds: Int) {
     ("load", @load),
     ("lookups", @lookups),
     ("total", @build + @save + @load + @lookups),
+    ("finds of known words", @known_finds),
+    ("finds of unknown words", @unknown_finds),
   ] {
     Console.print("{name} {call}: {(total.float_seconds() * 1e6 / F64(rounds)).to_fixed(2)} us")
   }
 }
 
+fn usage() -> u8 {
+  Log.line("usage: bench [WORDS [ROUNDS [CHECK_BITS]]]")
+  2
+}
+
 fn main() -> u8 {
   count = (Env.args().get(0) else "1000000").to_int() else 0
   rounds = (Env.args().get(1) else "10").to_int() else 0
-  if count < 1 or rounds < 1 {
-    Log.line("usage: bench [WORDS [ROUNDS]]")
-    return 2
-  }
+  bits = (Env.args().get(2) else "0").to_int() else return usage()
+  check_bits = CheckBits.of(bits) else return usage()
+  if count < 1 or rounds < 1 { return usage() }
 
   var rng = random.new(1), distinct = Tally {}, merged = Tally {}, bytes = 0, mismatches = 0
   var digest: u64 = 0
@@ -74,12 +94,12 @@ fn main() -> u8 {
     var entries = words.map(word => Entry { word, pattern: u8(rng.below(8)) })
     var questions = copy entries
     rng.shuffle(edit questions)
-    saved = distinct.run(entries, questions)
+    saved = distinct.run(entries, questions, check_bits)
 
     entries.extend(questions[..count / 20])
     rng.shuffle(edit entries)
     rng.shuffle(edit questions)
-    mismatches += Int(merged.run(entries, questions) != saved)
+    mismatches += Int(merged.run(entries, questions, check_bits) != saved)
     bytes = max(bytes, saved.size)
     digest = xxh.xxh64(saved, digest)
   }
@@ -89,6 +109,7 @@ fn main() -> u8 {
   merged.times.print("merged", rounds)
   Console.print("words: {count}")
   Console.print("wrong answers: {wrong_answers}")
+  Console.print("unknown words let through: {distinct.let_through} of {rounds * count}")
   Console.print("tables that repeats changed: {mismatches}")
   Console.print("digest of the tables: {digest.hex(16)}")
   Console.print("bytes: {bytes}")

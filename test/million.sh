@@ -1,17 +1,23 @@
 #!/bin/sh
 # A million made-up words build in seconds, take at most four bits each, and all get their patterns
-# back after saving and loading, with and without repeats.
+# back after saving and loading, with and without repeats. Each check bit adds at most four thirds
+# of a bit, and about halves the unknown words that get through.
 set -e
 
 mkdir -p tmp
 stet build bench/main.stet -o tmp/million
-report=$(tmp/million 1000000 1)
-echo "$report"
 
 figure() { echo "$report" | sed -n "s/^$1: \([0-9]*\).*/\1/p"; }
-[ "$(figure 'words')" -eq 1000000 ]
-[ "$(figure 'wrong answers')" -eq 0 ]
-[ "$(figure 'tables that repeats changed')" -eq 0 ]
-[ "$(figure 'bytes')" -le 500000 ]
-[ "$(figure 'distinct build')" -lt 10000000 ]
-[ "$(figure 'merged build')" -lt 10000000 ]
+
+for bits in 0 1 8 16; do
+  report=$(tmp/million 1000000 1 $bits)
+  echo "$report"
+
+  [ "$(figure 'words')" -eq 1000000 ]
+  [ "$(figure 'wrong answers')" -eq 0 ]
+  [ "$(figure 'tables that repeats changed')" -eq 0 ]
+  [ "$(figure 'bytes')" -le $((500000 + 1000000 * bits / 6)) ]
+  [ "$(figure 'unknown words let through')" -le $(((1100000 >> bits) + 20)) ]
+  [ "$(figure 'distinct build')" -lt 10000000 ]
+  [ "$(figure 'merged build')" -lt 10000000 ]
+done
