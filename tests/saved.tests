@@ -150,12 +150,29 @@ test "a table that was saved in format 3 still gives its answers" {
   expect_old_answers(format_3, 1000, [7, 0, 3, 0, 0, 2, 2, 6, 0, 1, 7, 7, 0, 3, 4, 0, 2, 2, 7, 4])
 }
 
+// The release that added check bits wrote these in the same way.
+const format_4: [u8] = embed "tables/format-4.bin"
+const format_5: [u8] = embed "tables/format-5.bin"
+
+test "a table that was saved with check bits still gives its answers" {
+  (version, bits, let_through) = each((4, 11, 5), (5, 5, 656))
+  saved = if version == 4 { format_4 } else { format_5 }
+  toy = load(saved)
+  words = words_of_every_size() + numbered_words(300)
+  expect saved[4] == version and toy.check_bits() == bits
+  expect_every_pattern(toy, tagged(words))
+  expect List.filled_by(20_000, n => toy.find("y{n}")).count(found => found is not none)
+    == let_through
+  expect toy.save() == saved
+}
+
 test "a table with lanes is refused if it's damaged" {
-  var saved = copy format_3
+  whole = if each(3, 5) == 3 { format_3 } else { format_5 }
+  var saved = copy whole
   for at in 0..saved.size {
     expect load(saved[..at]) fails _
     saved[at] ^= u8(1) << (at % 8)
     expect load(saved) fails _
-    saved[at] = format_3[at]
+    saved[at] = whole[at]
   }
 }
