@@ -6,6 +6,8 @@
 
 must not panic
 
+part proofs/checks
+
 pub const most_check_bits = 16
 
 pub type CheckBits = Int where 0 <= it <= most_check_bits
@@ -27,9 +29,24 @@ pub inline fn low_bits(value: u16, bits: CheckBits) -> u16 { value & u16((1 << b
 // Packs the low bits of `count` values. With no check bits, it needs none of them.
 pub simd fn Checks.of(bits: CheckBits, count: Size, values: [u16]) -> Checks {
   require values.size == if bits == 0 { 0 } else { count }
+  claim result.bits == bits and result.count == count
+  claim every at, value in values { result.get(at) == low_bits(value, bits) }
 
   var bytes = List.filled(checks_size(bits, count), u8(0))
-  for at, value in values { write_at(edit bytes, bits * at, low_bits(value, bits)) }
+  for at, value in values {
+    invariant every done in 0..at {
+      read_at(bytes, bits * done, bits) == low_bits(values[done], bits)
+    }
+
+    spec earlier = bytes
+    write_at(edit bytes, bits * at, bits, value)
+    prove every done in 0..at {
+      read_at(bytes, bits * done, bits) == read_at(earlier, bits * done, bits)
+    } by {
+      an_earlier_cell_is_kept(earlier, bytes, bits * done, bits, bits * at)
+    }
+  }
+
   Checks { bits, count, bytes }
 }
 
@@ -46,11 +63,13 @@ pub fn Checks.get(self, at: Size) -> u16 {
 }
 
 // Keeps the bits before `start`, and clears the rest of the four bytes that it writes.
-inline fn write_at(edit bytes: [u8], start: Int, value: u16) {
+inline fn write_at(edit bytes: [u8], start: Int, bits: CheckBits, value: u16) {
   require 0 <= start, start / 8 + 4 <= bytes.size
+  claim read_at(bytes, start, bits) == low_bits(value, bits)
+  claim agree_before(old bytes, bytes, start)
 
   kept = u32(bytes[start / 8]) & ((u32(1) << (start % 8)) - 1)
-  bytes.store_le32(start / 8, kept | (u32(value) << (start % 8)))
+  bytes.store_le32(start / 8, kept | (u32(low_bits(value, bits)) << (start % 8)))
 }
 
 inline fn read_at(bytes: [u8], start: Int, bits: CheckBits) -> u16 {

@@ -4,10 +4,10 @@ part proofs/construction
 
 import ./buckets { Buckets }
 import ./cells { Cells, Lane, cell_in, lane_count }
-import ./checks { CheckBits, Checks }
+import ./checks { CheckBits, Checks, low_bits }
 import ./edges {
   Edge, Equation, Lanes, Layout, SectionSize, answer, cells_of, copies_in, distinct, equation_of,
-  is_met, lane_of,
+  fingerprint, graph_start, is_met, lane_of, passes, places_of,
 }
 import ./peel {
   Graph, Group, Peeled, a_part_is_no_larger, can_peel, confirms, has_knot, is_knot, is_part, places,
@@ -178,8 +178,8 @@ internal fn solve(
       and every equation in buckets.equations { is_met(equation, layout, cells, checks) }
   }
 
-  claim if result is none and are_all_repeats(repeats, buckets.equations) {
-    is_tangled(buckets.equations, layout)
+  claim if are_all_repeats(repeats, buckets.equations) {
+    (result is none) == is_tangled(buckets.equations, layout)
   }
 
   match layout {
@@ -189,6 +189,7 @@ internal fn solve(
       checks = Checks.of(bits, cells.count, values.checks)
       prove every equation in buckets.equations { is_met(equation, layout, cells, checks) } by {
         sections_are_read_back(equation, section_size, values.answers, cells)
+        checks_are_read_back(equation, layout, values.checks, checks)
       }
 
       (cells, checks)
@@ -200,6 +201,7 @@ internal fn solve(
       checks = Checks.of(bits, cells.count, check_values)
       prove every equation in buckets.equations { is_met(equation, layout, cells, checks) } by {
         lanes_are_read_back(equation, lanes, columns[lane_of(equation.hash)], cells)
+        checks_are_read_back(equation, layout, check_values, checks)
       }
 
       (cells, checks)
@@ -216,9 +218,13 @@ simd fn solve_sections(
   proved require can_peel(:sections(size)), repeats.size == lane_count
   proved require every lane, edges in repeats { are_spare(edges, lane, buckets.equations) }
   claim never panics
-  claim if result is some(values) { solves(values.answers, buckets.equations, :sections(size)) }
-  claim if result is none and are_all_repeats(repeats, buckets.equations) {
-    is_tangled(buckets.equations, :sections(size))
+  claim if result is some(values) {
+    solves(values.answers, buckets.equations, :sections(size))
+      and are_checks(values.checks, buckets.equations, :sections(size), bits)
+  }
+
+  claim if are_all_repeats(repeats, buckets.equations) {
+    (result is none) == is_tangled(buckets.equations, :sections(size))
   }
 
   var graph = Graph(:sections(size))
@@ -239,6 +245,7 @@ simd fn solve_sections(
 
   proof if are_all_repeats(repeats, buckets.equations) {
     a_knot_is_a_tangle(graph.equations, buckets.equations, :sections(size), 0)
+    a_tangle_is_a_knot(graph.equations, buckets.equations, :sections(size), 0)
   }
 
   values_of(try graph.peeled(), buckets, 0, lane_count, bits)
@@ -255,24 +262,33 @@ fn solve_lanes(
   proved require can_peel(:lanes(lanes)), repeats.size == lane_count
   proved require every lane, edges in repeats { are_spare(edges, lane, buckets.equations) }
   claim never panics
-  claim if result is some((columns, _)) {
+  claim if result is some((columns, checks)) {
     columns.size == lane_count
+      and are_checks(checks, buckets.equations, :lanes(lanes), bits)
       and every lane, column in columns { solves_lane(column, lane, buckets.equations, lanes) }
   }
 
-  claim if result is none and are_all_repeats(repeats, buckets.equations) {
-    is_tangled(buckets.equations, :lanes(lanes))
+  claim if are_all_repeats(repeats, buckets.equations) {
+    (result is none) == is_tangled(buckets.equations, :lanes(lanes))
   }
 
   var columns = List<List<u8>>(), checks = List<u16>()
-  for solved in take buckets.map_lanes(
-    lane => solve_lane(buckets, lane, repeats[lane], lanes, bits)
-  ) {
-    values = try solved
+  solved = buckets.map_lanes(lane => solve_lane(buckets, lane, repeats[lane], lanes, bits))
+  for lane, outcome in take solved {
+    invariant columns.size == lane
+      and every done, column in columns { solves_lane(column, done, buckets.equations, lanes) }
+    invariant are_checks_before(checks, lane, buckets.equations, lanes, bits)
+    invariant if are_all_repeats(repeats, buckets.equations) {
+      every done in 0..lane { not is_tangled_in(buckets.equations, :lanes(lanes), done) }
+    }
+
+    values = try outcome
+    proof one_more_lane(checks, values.checks, lane, buckets.equations, lanes, bits)
     checks.extend(values.checks)
     columns.push(values.answers)
   }
 
+  proof a_tangle_is_in_some_lane(buckets.equations, :lanes(lanes))
   (columns, checks)
 }
 
@@ -285,7 +301,15 @@ simd fn solve_lane(
 ) -> Values? {
   proved require can_peel(:lanes(lanes)), are_spare(repeats, lane, buckets.equations)
   claim never panics
-  claim if result is some(values) { solves_lane(values.answers, lane, buckets.equations, lanes) }
+  claim if result is some(values) {
+    solves_lane(values.answers, lane, buckets.equations, lanes)
+      and checks_lane(values.checks, lane, buckets.equations, lanes, bits)
+  }
+
+  claim if result is not none and are_repeats(repeats, lane, buckets.equations) {
+    not is_tangled_in(buckets.equations, :lanes(lanes), lane)
+  }
+
   claim if result is none and are_repeats(repeats, lane, buckets.equations) {
     is_tangled(buckets.equations, :lanes(lanes))
   }
@@ -295,6 +319,7 @@ simd fn solve_lane(
 
   proof if are_repeats(repeats, lane, buckets.equations) {
     a_knot_is_a_tangle(graph.equations, buckets.equations, :lanes(lanes), lane)
+    a_tangle_is_a_knot(graph.equations, buckets.equations, :lanes(lanes), lane)
   }
 
   values_of(try graph.peeled(), buckets, lane, lane + 1, bits)
@@ -308,19 +333,63 @@ inline fn values_of(
   end: Size,
   bits: CheckBits,
 ) -> Values {
-  require end <= lane_count
+  require first < end <= lane_count
+  proved require every equation: Equation {
+    (peeled.equations.count_of(equation) > 0)
+      == (first <= lane_of(equation.hash) < end and buckets.equations.count_of(equation) > 0)
+  }
+
+  claim solves(result.answers, peeled.equations, peeled.layout)
+  claim result.checks.size == if bits == 0 { 0 } else { peeled.layout.graph_size() }
+  claim bits == 0
+    or every equation in peeled.equations { confirms(result.checks, equation, peeled.layout) }
 
   answers = peeled.values()
   if bits == 0 { return Values { answers, checks: [] } }
 
   var wanted = List.filled(answers.size, u16(0))
   for lane in first..end {
+    invariant wanted.size == answers.size and every equation in peeled.equations {
+      lane_of(equation.hash) >= lane or peeled.is_placed(equation, wanted)
+    }
+
     for range in 0..buckets.range_count() {
-      for part in buckets.parts(lane, range) { peeled.place_fingerprints(part, lane, edit wanted) }
+      invariant wanted.size == answers.size and every equation in peeled.equations {
+        if lane_of(equation.hash) < lane or copies_before(buckets, lane, range, equation) > 0 {
+          peeled.is_placed(equation, wanted)
+        }
+      }
+
+      place_bucket(peeled, buckets.parts(lane, range), lane, edit wanted)
     }
   }
 
   Values { answers, checks: peeled.check_values(wanted) }
+}
+
+inline fn place_bucket(peeled: Peeled, parts: [[Edge]], lane: Lane, edit wanted: [u16]) {
+  proved require wanted.size == peeled.layout.graph_size()
+  proved require every equation: Equation {
+    copies_in(joined(parts), lane, equation) == 0 or peeled.equations.count_of(equation) > 0
+  }
+
+  claim every equation in peeled.equations {
+    if peeled.is_placed(equation, old wanted) or copies_in(joined(parts), lane, equation) > 0 {
+      peeled.is_placed(equation, wanted)
+    }
+  }
+
+  for at, part in parts {
+    invariant every equation in peeled.equations {
+      if peeled.is_placed(equation, old wanted)
+          or copies_in(joined(parts[..at]), lane, equation) > 0 {
+        peeled.is_placed(equation, wanted)
+      }
+    }
+
+    prove joined(parts) == joined(parts[..at]) + part + joined(parts[at + 1..])
+    peeled.place_fingerprints(part, lane, edit wanted)
+  }
 }
 
 // It's quicker to add the repeats and take them away again than to pick them out of the buckets.

@@ -5,7 +5,7 @@
 // every edge comes off like this, filling their cells in the reverse order satisfies them all. The
 // same order serves for the check cells.
 
-part proofs/links, proofs/peeling
+part proofs/fingerprints, proofs/knots, proofs/links, proofs/peeling
 
 import ./cells { Cell, Lane }
 import ./edges {
@@ -231,17 +231,14 @@ pub type Peeled {
   order: List<u32>,
 }
   claim can_peel(@layout) and @sums.size == @layout.graph_size()
-  claim is_peeled(@equations, @layout, @sums, @order, [])
+  claim is_peeled(@equations, @layout, @sums, @order, []) and not has_knot(@equations, @layout)
 
 // Returns none if peeling stalls, as it always does if two edges have the same three cells.
 pub fn Graph.peeled(take self) -> Peeled? {
   claim never panics
   claim terminates
-  claim if result is some(peeled) {
-    peeled.layout == @layout and peeled.equations == @equations
-  } else {
-    has_knot(@equations, @layout)
-  }
+  claim (result is none) == has_knot(@equations, @layout)
+  claim if result is some(peeled) { peeled.layout == @layout and peeled.equations == @equations }
 
   spec equations = @equations
   layout = @layout
@@ -292,7 +289,7 @@ simd fn peel(
   claim never panics
   claim terminates
   claim if result is some(order) {
-    is_peeled(equations, layout, sums, order, [])
+    is_peeled(equations, layout, sums, order, []) and not has_knot(equations, layout)
   } else {
     has_knot(equations, layout)
   }
@@ -317,11 +314,13 @@ simd fn peel(
   while next < queue.end {
     invariant peeled == edge_count - left.size and peeled <= next
     invariant is_peeling(equations, layout, sums, queue.cells(), next, left)
+    invariant are_knots_left(equations, layout, left)
     decreases sums.size - next
 
     a = Int(queue.slots[next])
     spec (earlier_sums, earlier_queue, gone) = (sums, queue.cells(), edge_at(left, layout, a))
     proof a_step_is_safe(equations, layout, sums, queue.cells(), next, left)
+    proof a_step_leaves_knots(equations, layout, sums, queue.cells(), next, left)
     peeled += peel_from(a, edit sums, edit queue, proof_only(gone), layout)
     proof a_step_keeps_peeling(
       equations,
@@ -340,6 +339,7 @@ simd fn peel(
   // Every cell with one edge has had its turn, so any edges that are left make a knot.
   prove left.size == 0 or has_knot(equations, layout)
   if peeled < edge_count { return none }
+  proof a_peeled_graph_had_no_knot(equations, layout, left)
   var order = take queue.slots
   order.truncate(next)
   order
@@ -421,31 +421,79 @@ simd fn fill(
 // each one's in `wanted`, at the cell that has its link.
 internal inline fn Peeled.place_fingerprints(self, edges: [Edge], lane: Lane, edit wanted: [u16]) {
   proved require wanted.size == @layout.graph_size()
+  proved require every edge in edges { @equations.count_of(equation_of(edge, lane)) > 0 }
   claim never panics
-
-  for edge in edges {
-    hash = hash_of(edge, lane)
-    (a, b, c) = places_of(hash, @layout)
-    (a_link, b_link, c_link) = links_of(a, b, c, wanted_answer(edge))
-
-    // Which of the three it is can't be predicted, so they're all written.
-    own = fingerprint(hash)
-    wanted[a] = if @sums[a] == a_link { own } else { wanted[a] }
-    wanted[b] = if @sums[b] == b_link { own } else { wanted[b] }
-    wanted[c] = if @sums[c] == c_link { own } else { wanted[c] }
+  claim every equation in @equations {
+    if @is_placed(equation, old wanted) or copies_in(edges, lane, equation) > 0 {
+      @is_placed(equation, wanted)
+    }
   }
+
+  for at, edge in edges {
+    invariant every equation in @equations {
+      if @is_placed(equation, old wanted) or copies_in(edges[..at], lane, equation) > 0 {
+        @is_placed(equation, wanted)
+      }
+    }
+
+    spec (earlier, latest) = (wanted, equation_of(edge, lane))
+    place_fingerprint(@sums, @layout, hash_of(edge, lane), wanted_answer(edge), edit wanted)
+    prove every equation in @equations {
+      if @is_placed(equation, earlier) or equation == latest { @is_placed(equation, wanted) }
+    } by {
+      placing_displaces_none(self, latest, equation, earlier, wanted)
+    }
+  }
+}
+
+inline fn place_fingerprint(
+  sums: [Link],
+  layout: Layout,
+  hash: u64,
+  answer: Cell,
+  edit wanted: [u16],
+) {
+  proved require can_peel(layout), sums.size == layout.graph_size(), wanted.size == sums.size
+  claim is_placing(Equation { hash, wanted: answer }, layout, sums, old wanted, wanted)
+
+  (a, b, c) = places_of(hash, layout)
+  (a_link, b_link, c_link) = links_of(a, b, c, answer)
+  spec equation = Equation { hash, wanted: answer }
+  prove places(equation, layout) == (a, b, c)
+  prove a_link == link_at(equation, layout, a)
+    and b_link == link_at(equation, layout, b)
+    and c_link == link_at(equation, layout, c)
+
+  // Which of the three has the link is hard to predict, so they're all written.
+  own = fingerprint(hash)
+  wanted[a] = if sums[a] == a_link { own } else { wanted[a] }
+  wanted[b] = if sums[b] == b_link { own } else { wanted[b] }
+  wanted[c] = if sums[c] == c_link { own } else { wanted[c] }
 }
 
 // Returns a value for each check cell, once the fingerprints have been placed in `wanted`.
 internal simd fn Peeled.check_values(self, wanted: [u16]) -> List<u16> {
   proved require wanted.size == @layout.graph_size()
+  proved require every equation in @equations { @is_placed(equation, wanted) }
   claim never panics
+  claim result.size == @layout.graph_size()
+    and every equation in @equations { confirms(result, equation, @layout) }
 
   var values = List.filled(@sums.size, u16(0))
-  for a in reverse @order {
+  for at, a in reverse @order {
+    invariant values.size == @sums.size and every equation in @equations {
+      touches_any(equation, @layout, @order[..at]) or confirms(values, equation, @layout)
+    }
+
+    spec earlier = values
     (a_to_b, b_to_c) = steps_of(@sums[a])
     b = a + a_to_b
     values[a] = values[b] ^ values[b + b_to_c] ^ wanted[a]
+    prove every equation in @equations {
+      touches_any(equation, @layout, @order[..at]) or confirms(values, equation, @layout)
+    } by {
+      filling_a_check_cell(self, equation, wanted, at, earlier, values)
+    }
   }
 
   values

@@ -7,7 +7,10 @@ import ./construction { layout_for }
 import ./edges { distinct }
 import ./hashing { Hasher }
 import ./peel { Group, a_part_is_no_larger, degree, is_knot, is_part, places }
-import ./stress { Entry, Table, is_unlucky, load }
+import ./stress {
+  BuildError, CheckBits, Conflict, Entry, OverBudget, SeedCount, Table, build, build_within,
+  is_first_conflict, is_unlucky, load,
+}
 
 // One word can't make a knot. So `build` couldn't keep its claims by calling every seed unlucky.
 pub proof fn a_lone_word_is_never_unlucky(entry: Entry, seed: u32) {
@@ -25,10 +28,66 @@ pub proof fn a_lone_word_is_never_unlucky(entry: Entry, seed: u32) {
   }
 }
 
+proof fn there_is_one_first_conflict(entries: [Entry], one: Conflict, other: Conflict) {
+  require is_first_conflict(entries, one), is_first_conflict(entries, other)
+  claim one == other
+}
+
+// `build` and `build_within` claim to end and not to panic, so each call either returns or fails.
+// These laws say which of those outcomes can go together.
+pub proof fn check_bits_change_no_outcome(
+  entries: [Entry],
+  seeds: SeedCount,
+  one: CheckBits,
+  other: CheckBits,
+) {
+  claim not (build(entries, seeds, one) fails _ and build(entries, seeds, other) returns _)
+  claim if build(entries, seeds, one) fails a and build(entries, seeds, other) fails b { a == b }
+
+  if build(entries, seeds, one) fails :conflict(a)
+      and build(entries, seeds, other) fails :conflict(b) {
+    there_is_one_first_conflict(entries, a, b)
+  }
+}
+
+pub proof fn no_more_check_bits_would_fit(
+  entries: [Entry],
+  budget: Int,
+  seeds: SeedCount,
+  more: CheckBits,
+) {
+  claim if build_within(entries, budget, seeds) returns toy
+      and build(entries, seeds, more) returns larger
+      and larger.save() returns saved {
+    more <= toy.check_bits() or saved.size > budget
+  }
+}
+
+pub proof fn a_budget_is_refused_only_if_nothing_fits(
+  entries: [Entry],
+  budget: Int,
+  seeds: SeedCount,
+  bits: CheckBits,
+) {
+  claim if build_within(entries, budget, seeds) fails OverBudget(error)
+      and build(entries, seeds, bits) returns toy
+      and toy.save() returns saved {
+    saved.size >= error.needed > budget and (bits > 0 or saved.size == error.needed)
+  }
+}
+
+pub proof fn a_budget_hides_no_error(entries: [Entry], budget: Int, seeds: SeedCount) {
+  claim if build(entries, seeds) fails _ {
+    not (build_within(entries, budget, seeds) returns _
+      or build_within(entries, budget, seeds) fails OverBudget(_))
+  }
+}
+
 pub proof fn a_saved_table_loads_unchanged(toy: Table) { claim load(toy.save()) == toy }
 
 pub proof fn a_saved_table_gives_the_same_answers(toy: Table, word: Str) {
   claim load(toy.save()).lookup(word) == toy.lookup(word)
+  claim load(toy.save()).find(word) == toy.find(word)
 
   a_saved_table_loads_unchanged(toy)
 }

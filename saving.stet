@@ -49,6 +49,8 @@ LoadError is Shown {
 
 // Returns bytes that `load` turns back into this table, on any machine.
 pub fn Table.save(self) -> List<u8> {
+  claim result.size == saved_size(@layout, @checks.bits)
+
   var saved = List<u8>()
   saved.reserve_exact(saved_size(@layout, @checks.bits))
   saved.extend(magic)

@@ -98,6 +98,27 @@ pub spec fn is_unlucky(entries: [Entry], seed: u32) -> Bool {
   construction.is_tangled(equations, construction.layout_for(distinct(equations).size))
 }
 
+// Whether this is the first seed that isn't unlucky.
+spec fn is_first_lucky(entries: [Entry], seed: u32) -> Bool {
+  entries.size <= most_entries
+    and not is_unlucky(entries, seed)
+    and every earlier in 0..Int(seed) { is_unlucky(entries, u32(earlier)) }
+}
+
+// Whether a table has that seed, and the layout that goes with it. Check bits play no part in
+// either.
+spec fn Table.has_first_lucky_seed(self, entries: [Entry], max_seeds: SeedCount) -> Bool {
+  @hasher.seed < max_seeds
+    and is_first_lucky(entries, @hasher.seed)
+    and @layout == layout_with(entries, @hasher.seed)
+}
+
+spec fn layout_with(entries: [Entry], seed: u32) -> Layout {
+  require entries.size <= most_entries
+
+  construction.layout_for(distinct(equations_of(entries, Hasher(:quick, seed))).size)
+}
+
 // Whether this many bytes are at most four bits a word. A small table may have 36 bytes more.
 pub spec fn is_compact(bytes: Int, words: Int) -> Bool { is_compact_with(bytes, words, 0) }
 
@@ -138,6 +159,8 @@ pub fn build(entries: [Entry], max_seeds: SeedCount = 64, check_bits: CheckBits 
     tried == max_seeds and every seed in 0..max_seeds { is_unlucky(entries, u32(seed)) }
   }
 
+  claim if succeeds { result.has_first_lucky_seed(entries, max_seeds) }
+
   // A contradiction is never settled silently in favor of one side.
   claim if any a in entries {
     any b in entries { a.word == b.word and a.pattern != b.pattern }
@@ -164,7 +187,31 @@ pub fn build(entries: [Entry], max_seeds: SeedCount = 64, check_bits: CheckBits 
 // bytes. If `build` fails, so does this, whatever the budget.
 pub fn build_within(entries: [Entry], budget: Int, max_seeds: SeedCount = 64) -> Table
     fails BuildError | OverBudget {
+  claim terminates
+  claim never panics except [too_many_entries]
+  claim before too_many_entries() { entries.size > 25_000_000_000 }
+
   claim if succeeds { result.save().size <= budget }
+  claim if succeeds { result == build(entries, max_seeds, result.check_bits()) }
+  claim if succeeds {
+    every entry in entries { result.find(entry.word) == entry.pattern }
+  }
+
+  claim if succeeds {
+    result.has_first_lucky_seed(entries, max_seeds)
+      and every more in result.check_bits() + 1..=16 { saved_size(result.layout, more) > budget }
+  }
+
+  claim if fails BuildError(error) { build(entries, max_seeds) fails same and same == error }
+  claim if fails OverBudget(error) {
+    error.budget == budget and error.needed > budget and build(entries, max_seeds) returns _
+  }
+
+  claim if fails OverBudget(error) {
+    every seed: u32 {
+      if is_first_lucky(entries, seed) { error.needed == saved_size(layout_with(entries, seed), 0) }
+    }
+  }
 
   // The layout depends on how many different words there are, which takes a build to find out.
   plain = build(entries, max_seeds)
@@ -225,7 +272,11 @@ fn try_seed(entries: [Entry], seed: u32, check_bits: CheckBits = 0) -> Table? fa
   }
 
   claim fails == not agree(entries)
-  claim if succeeds and result is none { is_unlucky(entries, seed) }
+  claim if succeeds { (result is none) == is_unlucky(entries, seed) }
+  claim if succeeds and result is some(built) {
+    built.hasher.seed == seed and built.layout == layout_with(entries, seed)
+  }
+
   claim if fails {
     fails :conflict(conflict) and is_first_conflict(entries, conflict)
   }
@@ -249,6 +300,7 @@ fn try_seed(entries: [Entry], seed: u32, check_bits: CheckBits = 0) -> Table? fa
   edge_count = construction.count_without(repeats, entries.size, buckets.equations)
   layout = construction.layout_for(edge_count)
   proof a_word_has_one_equation(entries, hasher)
+  proof a_layout_is_compact(edge_count, word_count(entries), check_bits)
   (cells, checks) = try construction.solve(buckets, repeats, layout, check_bits)
 
   // This is proved to pass. But a table can't be mended once it's in a toy, so each one is still

@@ -74,6 +74,80 @@ proof fn lanes_are_read_back(equation: Equation, lanes: Lanes, column: [u8], cel
   unfold places(equation, :lanes(lanes))
 }
 
+// Whether these are the values of a whole table's check cells.
+spec fn are_checks(values: [u16], equations: [Equation], layout: Layout, bits: CheckBits) -> Bool {
+  if bits == 0 { return values.size == 0 }
+  values.size == layout.cell_count()
+    and every equation in equations { is_confirmed(values, equation, layout) }
+}
+
+spec fn is_confirmed(values: [u16], equation: Equation, layout: Layout) -> Bool {
+  start = graph_start(equation.hash, layout)
+  (a, b, c) = places(equation, layout)
+  start + layout.graph_size() <= values.size
+    and values[start + a] ^ values[start + b] ^ values[start + c] == fingerprint(equation.hash)
+}
+
+// Whether these are the values of the check cells of the first `end` lanes.
+spec fn are_checks_before(
+  values: [u16],
+  end: Int,
+  equations: [Equation],
+  lanes: Lanes,
+  bits: CheckBits,
+) -> Bool {
+  if bits == 0 { return values.size == 0 }
+  values.size == end * lanes.row_count() and every equation in equations {
+    lane_of(equation.hash) >= end or is_confirmed(values, equation, :lanes(lanes))
+  }
+}
+
+spec fn checks_lane(
+  column: [u16],
+  lane: Lane,
+  equations: [Equation],
+  lanes: Lanes,
+  bits: CheckBits,
+) -> Bool {
+  if bits == 0 { return column.size == 0 }
+  column.size == lanes.row_count() and every equation in equations {
+    lane_of(equation.hash) != lane or confirms(column, equation, :lanes(lanes))
+  }
+}
+
+proof fn one_more_lane(
+  values: [u16],
+  column: [u16],
+  lane: Lane,
+  equations: [Equation],
+  lanes: Lanes,
+  bits: CheckBits,
+) {
+  require are_checks_before(values, lane, equations, lanes, bits),
+    checks_lane(column, lane, equations, lanes, bits)
+  claim are_checks_before(values + column, lane + 1, equations, lanes, bits)
+}
+
+proof fn low_check_bits_xor(a: u16, b: u16, c: u16, bits: CheckBits) {
+  claim low_bits(a, bits) ^ low_bits(b, bits) ^ low_bits(c, bits)
+    == low_bits(a ^ b ^ c, bits) by bits
+}
+
+proof fn checks_are_read_back(equation: Equation, layout: Layout, values: [u16], checks: Checks) {
+  require checks.count == layout.cell_count(), values.size <= checks.count
+  require checks.bits == 0 or is_confirmed(values, equation, layout)
+  require checks.bits == 0
+    or every at, value in values { checks.get(at) == low_bits(value, checks.bits) }
+  claim passes(equation.hash, layout, checks)
+
+  if checks.bits > 0 {
+    start = graph_start(equation.hash, layout)
+    (a, b, c) = places_of(equation.hash, layout)
+    prove places(equation, layout) == (a, b, c)
+    low_check_bits_xor(values[start + a], values[start + b], values[start + c], checks.bits)
+  }
+}
+
 // The equations of the first `end` lanes' edges.
 spec fn equations_in(edges: [List<Edge>], end: Int) -> [Equation] {
   require 0 <= end <= edges.size <= lane_count
@@ -154,6 +228,43 @@ proof fn a_knot_is_a_tangle(kept: [Equation], all: [Equation], layout: Layout, l
   } by {
     prove every equation in group.equations {
       layout is :sections(_) or lane_of(equation.hash) == lane
+    }
+  }
+}
+
+// Whether there's a knot in the hypergraph that has this lane's edges.
+spec fn is_tangled_in(equations: [Equation], layout: Layout, lane: Int) -> Bool {
+  opaque
+
+  any group: Group {
+    is_part(group.equations, distinct(equations))
+      and is_knot(group.equations, layout)
+      and (layout is :sections(_)
+        or every equation in group.equations { lane_of(equation.hash) == lane })
+  }
+}
+
+proof fn a_tangle_is_in_some_lane(equations: [Equation], layout: Layout) {
+  claim if is_tangled(equations, layout) {
+    any lane in 0..lane_count { is_tangled_in(equations, layout, lane) }
+  }
+}
+
+proof fn a_tangle_is_a_knot(kept: [Equation], all: [Equation], layout: Layout, lane: Lane) {
+  require every equation: Equation {
+    if layout is :sections(_) or lane_of(equation.hash) == lane {
+      kept.count_of(equation) >= min(all.count_of(equation), 1)
+    }
+  }
+
+  claim if is_tangled_in(all, layout, lane) { has_knot(kept, layout) }
+  claim if layout is :sections(_) and is_tangled(all, layout) { has_knot(kept, layout) }
+
+  prove every group: Group {
+    if is_part(group.equations, distinct(all))
+        and (layout is :sections(_)
+          or every equation in group.equations { lane_of(equation.hash) == lane }) {
+      is_part(group.equations, kept)
     }
   }
 }

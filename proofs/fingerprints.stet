@@ -1,0 +1,110 @@
+// Why each fingerprint reaches the cell that its edge was peeled from, and stays there.
+part of peel
+
+// Whether an edge's fingerprint is in whichever of its cells has its link.
+pub spec fn Peeled.is_placed(self, equation: Equation, wanted: [u16]) -> Bool {
+  opaque
+
+  wanted.size == @sums.size and every cell, sum in @sums {
+    if touches(equation, @layout, cell) and sum == link_at(equation, @layout, cell) {
+      wanted[cell] == fingerprint(equation.hash)
+    }
+  }
+}
+
+// Two edges with the same link at a cell would have the same three cells, which is a knot.
+proof fn a_link_has_one_edge(
+  equations: [Equation],
+  layout: Layout,
+  one: Equation,
+  other: Equation,
+  cell: Int,
+) {
+  require can_peel(layout), not has_knot(equations, layout)
+  require equations.count_of(one) > 0, equations.count_of(other) > 0
+  require touches(one, layout, cell), touches(other, layout, cell)
+  require link_at(one, layout, cell) == link_at(other, layout, cell)
+  claim one == other
+
+  a_link_leads_on(one, layout, cell, link_at(one, layout, cell))
+  a_link_leads_on(other, layout, cell, link_at(one, layout, cell))
+  prove places(one, layout) == places(other, layout)
+  pair = Group { equations: [one, other] }
+  prove is_knot(pair.equations, layout)
+  prove not is_part(pair.equations, equations)
+}
+
+// Whether `later` is `wanted` with an edge's fingerprint wherever its link is.
+spec fn is_placing(
+  equation: Equation,
+  layout: Layout,
+  sums: [Link],
+  wanted: [u16],
+  later: [u16],
+) -> Bool {
+  wanted.size == sums.size and later.size == sums.size and every cell, sum in sums {
+    later[cell]
+      == if touches(equation, layout, cell) and sum == link_at(equation, layout, cell) {
+        fingerprint(equation.hash)
+      } else {
+        wanted[cell]
+      }
+  }
+}
+
+proof fn placing_displaces_none(
+  peeled: Peeled,
+  latest: Equation,
+  other: Equation,
+  wanted: [u16],
+  later: [u16],
+) {
+  require peeled.equations.count_of(latest) > 0, peeled.equations.count_of(other) > 0
+  require is_placing(latest, peeled.layout, peeled.sums, wanted, later)
+  require other == latest or peeled.is_placed(other, wanted)
+  claim peeled.is_placed(other, later)
+
+  layout = peeled.layout
+  unfold peeled.is_placed(other, wanted)
+  prove every cell, sum in peeled.sums {
+    if touches(other, layout, cell) and sum == link_at(other, layout, cell) {
+      later[cell] == fingerprint(other.hash)
+    }
+  } by {
+    if touches(latest, layout, cell) and sum == link_at(latest, layout, cell) {
+      a_link_has_one_edge(peeled.equations, layout, latest, other, cell)
+    }
+  }
+}
+
+// As in `filling_a_cell`, the last of an edge's cells to be filled is the one that has its link.
+proof fn filling_a_check_cell(
+  peeled: Peeled,
+  equation: Equation,
+  wanted: [u16],
+  at: Size,
+  values: [u16],
+  later: [u16],
+) {
+  spec (layout, sums, order) = (peeled.layout, peeled.sums, peeled.order)
+  spec a = order[at]
+  spec (b, c) = (led_to(a, sums[a]).0, led_to(a, sums[a]).1)
+
+  require values.size == sums.size, wanted.size == sums.size, peeled.is_placed(equation, wanted)
+  require at < order.size, stays_inside(a, sums), is_freed(equation, layout, sums, order)
+  require touches_any(equation, layout, order[..at + 1]) or confirms(values, equation, layout)
+  require later == values.with_item_at(a, values[b] ^ values[c] ^ wanted[a])
+
+  claim touches_any(equation, layout, order[..at]) or confirms(later, equation, layout)
+
+  if touches(equation, layout, a) and not touches_any(equation, layout, order[..at]) {
+    a_link_leads_on(equation, layout, a, sums[a])
+    prove wanted[a] == fingerprint(equation.hash)
+    checks_xor_in_any_order(later[a], later[b], later[c], wanted[a])
+  }
+}
+
+proof fn checks_xor_in_any_order(a: u16, b: u16, c: u16, wanted: u16) {
+  require a == b ^ c ^ wanted
+  claim a ^ b ^ c == wanted and b ^ c ^ a == wanted and c ^ a ^ b == wanted
+}
