@@ -34,6 +34,7 @@ pub simd fn Checks.of(bits: CheckBits, count: Size, values: [u16]) -> Checks {
 
   var bytes = List.filled(checks_size(bits, count), u8(0))
   for at, value in values {
+    // A write may share a byte with earlier cells, but it leaves their bits alone.
     invariant every done in 0..at {
       read_at(bytes, bits * done, bits) == low_bits(values[done], bits)
     }

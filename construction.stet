@@ -245,6 +245,8 @@ simd fn solve_sections(
 
   proof if are_all_repeats(repeats, buckets.equations) {
     a_knot_is_a_tangle(graph.equations, buckets.equations, :sections(size), 0)
+
+    // The graph has every equation, so it can't miss a knot either.
     a_tangle_is_a_knot(graph.equations, buckets.equations, :sections(size), 0)
   }
 
@@ -387,7 +389,6 @@ inline fn place_bucket(peeled: Peeled, parts: [[Edge]], lane: Lane, edit wanted:
       }
     }
 
-    prove joined(parts) == joined(parts[..at]) + part + joined(parts[at + 1..])
     peeled.place_fingerprints(part, lane, edit wanted)
   }
 }

@@ -314,6 +314,8 @@ simd fn peel(
   while next < queue.end {
     invariant peeled == edge_count - left.size and peeled <= next
     invariant is_peeling(equations, layout, sums, queue.cells(), next, left)
+
+    // No edge of a knot ever comes off, so if they all do, there wasn't one.
     invariant are_knots_left(equations, layout, left)
     decreases sums.size - next
 
@@ -460,9 +462,6 @@ inline fn place_fingerprint(
   (a_link, b_link, c_link) = links_of(a, b, c, answer)
   spec equation = Equation { hash, wanted: answer }
   prove places(equation, layout) == (a, b, c)
-  prove a_link == link_at(equation, layout, a)
-    and b_link == link_at(equation, layout, b)
-    and c_link == link_at(equation, layout, c)
 
   // Which of the three has the link is hard to predict, so they're all written.
   own = fingerprint(hash)

@@ -28,11 +28,6 @@ pub proof fn a_lone_word_is_never_unlucky(entry: Entry, seed: u32) {
   }
 }
 
-proof fn there_is_one_first_conflict(entries: [Entry], one: Conflict, other: Conflict) {
-  require is_first_conflict(entries, one), is_first_conflict(entries, other)
-  claim one == other
-}
-
 // `build` and `build_within` claim to end and not to panic, so each call either returns or fails.
 // These laws say which of those outcomes can go together.
 pub proof fn check_bits_change_no_outcome(
@@ -43,11 +38,6 @@ pub proof fn check_bits_change_no_outcome(
 ) {
   claim not (build(entries, seeds, one) fails _ and build(entries, seeds, other) returns _)
   claim if build(entries, seeds, one) fails a and build(entries, seeds, other) fails b { a == b }
-
-  if build(entries, seeds, one) fails :conflict(a)
-      and build(entries, seeds, other) fails :conflict(b) {
-    there_is_one_first_conflict(entries, a, b)
-  }
 }
 
 pub proof fn no_more_check_bits_would_fit(

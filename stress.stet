@@ -174,6 +174,7 @@ pub fn build(entries: [Entry], max_seeds: SeedCount = 64, check_bits: CheckBits 
 
   if entries.size > most_entries { too_many_entries() }
   for seed in 0..max_seeds {
+    // The first seed would have found any conflict, so the others are only tried for bad luck.
     invariant seed == 0 or agree(entries)
     invariant every earlier in 0..seed { is_unlucky(entries, u32(earlier)) }
 

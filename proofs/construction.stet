@@ -143,7 +143,6 @@ proof fn checks_are_read_back(equation: Equation, layout: Layout, values: [u16],
   if checks.bits > 0 {
     start = graph_start(equation.hash, layout)
     (a, b, c) = places_of(equation.hash, layout)
-    prove places(equation, layout) == (a, b, c)
     low_check_bits_xor(values[start + a], values[start + b], values[start + c], checks.bits)
   }
 }
@@ -259,14 +258,6 @@ proof fn a_tangle_is_a_knot(kept: [Equation], all: [Equation], layout: Layout, l
 
   claim if is_tangled_in(all, layout, lane) { has_knot(kept, layout) }
   claim if layout is :sections(_) and is_tangled(all, layout) { has_knot(kept, layout) }
-
-  prove every group: Group {
-    if is_part(group.equations, distinct(all))
-        and (layout is :sections(_)
-          or every equation in group.equations { lane_of(equation.hash) == lane }) {
-      is_part(group.equations, kept)
-    }
-  }
 }
 
 // Two equations with one hash have the same three cells, so they make a knot.

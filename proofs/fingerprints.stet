@@ -28,10 +28,8 @@ proof fn a_link_has_one_edge(
 
   a_link_leads_on(one, layout, cell, link_at(one, layout, cell))
   a_link_leads_on(other, layout, cell, link_at(one, layout, cell))
-  prove places(one, layout) == places(other, layout)
   pair = Group { equations: [one, other] }
   prove is_knot(pair.equations, layout)
-  prove not is_part(pair.equations, equations)
 }
 
 // Whether `later` is `wanted` with an edge's fingerprint wherever its link is.
@@ -65,7 +63,6 @@ proof fn placing_displaces_none(
   claim peeled.is_placed(other, later)
 
   layout = peeled.layout
-  unfold peeled.is_placed(other, wanted)
   prove every cell, sum in peeled.sums {
     if touches(other, layout, cell) and sum == link_at(other, layout, cell) {
       later[cell] == fingerprint(other.hash)
@@ -99,7 +96,6 @@ proof fn filling_a_check_cell(
 
   if touches(equation, layout, a) and not touches_any(equation, layout, order[..at]) {
     a_link_leads_on(equation, layout, a, sums[a])
-    prove wanted[a] == fingerprint(equation.hash)
     checks_xor_in_any_order(later[a], later[b], later[c], wanted[a])
   }
 }

@@ -22,7 +22,6 @@ proof fn a_part_is_no_more_crowded(part: [Equation], whole: [Equation], layout: 
   claim degree(part, layout, cell) <= degree(whole, layout, cell)
 
   if part.last() is some(latest) {
-    minus_at(whole, latest, layout, cell)
     a_part_is_no_more_crowded(part[..part.size - 1], minus(whole, latest), layout, cell)
   }
 }
@@ -44,11 +43,8 @@ proof fn a_step_leaves_knots(
   }
 
   a = Int(queue[next])
-  prove a < layout.graph_size() and degree(left, layout, a) <= 1 by {
-    unfold is_peeling(equations, layout, sums, queue, next, left)
-  }
+  prove a < layout.graph_size() and degree(left, layout, a) <= 1
 
-  unfold are_knots_left(equations, layout, left)
   if edge_at(left, layout, a) is some(gone) {
     prove every group: Group {
       if is_part(group.equations, equations) and is_stuck(group.equations, layout) {
@@ -56,7 +52,6 @@ proof fn a_step_leaves_knots(
       }
     } by {
       a_part_is_no_more_crowded(group.equations, left, layout, a)
-      if group.equations.count_of(gone) > 0 { minus_at(group.equations, gone, layout, a) }
     }
   }
 }
@@ -67,11 +62,9 @@ proof fn a_peeled_graph_had_no_knot(equations: [Equation], layout: Layout, left:
     is_uncrowded(equations, layout, layout.graph_size())
   claim not has_knot(equations, layout)
 
-  unfold are_knots_left(equations, layout, left)
   prove every group: Group {
     if is_part(group.equations, equations) { not is_knot(group.equations, layout) }
   } by {
-    if is_stuck(group.equations, layout) { a_part_is_no_larger(group.equations, left) }
     prove every cell in 0..layout.graph_size() {
       degree(group.equations, layout, cell) <= count_mask
     } by {

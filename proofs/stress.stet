@@ -16,7 +16,5 @@ proof fn a_word_has_one_equation(entries: [Entry], hasher: Hasher) {
 
 proof fn a_layout_is_compact(edge_count: Size, words: Int, bits: CheckBits) {
   require edge_count <= most_entries, edge_count <= words
-  claim is_compact_with(saved_size(construction.layout_for(edge_count), bits), words, bits) by {
-    cases bits
-  }
+  claim is_compact_with(saved_size(construction.layout_for(edge_count), bits), words, bits)
 }
