@@ -8,8 +8,7 @@ import ./edges { distinct }
 import ./hashing { Hasher }
 import ./peel { Group, a_part_is_no_larger, degree, is_knot, is_part, places }
 import ./stress {
-  BuildError, CheckBits, Conflict, Entry, OverBudget, SeedCount, Table, build, build_within,
-  is_first_conflict, is_unlucky, load,
+  CheckBits, Entry, OverBudget, SeedCount, Table, build, build_within, is_unlucky, load,
 }
 
 // One word can't make a knot. So `build` couldn't keep its claims by calling every seed unlucky.

@@ -26,9 +26,19 @@ pub fn table_for(entries: [Entry]) -> Table {
   stress.build(entries)
 }
 
+pub fn table_within(entries: [Entry], budget: Int) -> Table {
+  claim if succeeds { result.save().size <= budget }
+  claim if succeeds {
+    every entry in entries { result.find(entry.word) == entry.pattern }
+  }
+
+  stress.build_within(entries, budget)
+}
+
 fn main() {
   toy = table_for([Entry { word: "banana", pattern: 4 }])
   Console.print("{toy.lookup("banana")}")
+  Console.print("{table_within([], 100).check_bits()}")
 }
 END
 
