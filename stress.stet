@@ -246,7 +246,7 @@ pub fn Table.lookup(self, word: Str) -> Pattern {
 //
 // Careful: none is certain, but a pattern isn't. With k check bits, about one in 2^k unknown words
 // still gets an arbitrary pattern. With no check bits, they all do.
-pub fn Table.find(self, word: Str) -> Pattern? {
+pub simd fn Table.find(self, word: Str) -> Pattern? {
   claim if result is some(pattern) { pattern == @lookup(word) } else { @check_bits() > 0 }
   claim Cells.get.calls.size + Cells.row.calls.size + Checks.get.calls.size <= 6
   claim never allocates
