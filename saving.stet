@@ -15,6 +15,9 @@
 //
 // Versions 4 and 5 are 2 and 3 with check bits. In version 5, all of lane 0's check cells come
 // first, then lane 1's, and so on.
+//
+// Versions 6 to 9 are 2 to 5 for a table that ignores capitals. They have the same fields, and a
+// word is hashed with its letters A to Z in lower case.
 
 part of stress
 
@@ -26,12 +29,15 @@ import ./edges { Lanes, SectionSize, Starts, Window }
 import ./hashing { Method }
 
 const magic = "STRS"
-const newest_version = 5
+const newest_version = 9
 const version_at = 4
 const seed_at = 5
 const layout_at = 9
 const check_bits_at = 17
 const checksum_size = 4
+
+// Ignoring capitals adds this to a table's version.
+const caseless_offset = 4
 
 pub type LoadError = not_a_table | unknown_version(u8) | wrong_size | bad_checksum
 
@@ -74,10 +80,12 @@ pub fn Table.save(self) -> List<u8> {
 // A table takes the oldest version that can hold it, so that as many toys as possible can load it.
 fn Table.version(self) -> u8 {
   if @hasher.method is :xxh64 { return 1 }
-  match @layout {
+  base: u8 = match @layout {
     :sections(_) => if @checks.bits == 0 { 2 } else { 4 }
     :lanes(_) => if @checks.bits == 0 { 3 } else { 5 }
   }
+
+  if @ignores_capitals() { base + caseless_offset } else { base }
 }
 
 fn header_size(bits: CheckBits) -> Size { check_bits_at + Int(bits > 0) }
@@ -97,8 +105,10 @@ pub fn load(saved: [u8]) -> Table fails LoadError {
   version = saved[version_at]
   if not 1 <= version <= newest_version { fail :unknown_version(version) }
 
-  layout = layout_in(saved, version) else fail :wrong_size
-  bits = check_bits_in(saved, version) else fail :wrong_size
+  method = method_of(version)
+  base = if method is :caseless { version - caseless_offset } else { version }
+  layout = layout_in(saved, base) else fail :wrong_size
+  bits = check_bits_in(saved, base) else fail :wrong_size
   if saved.size != saved_size(layout, bits) { fail :wrong_size }
   checksum_at = saved.size - checksum_size
   if saved.load_le32(checksum_at) != crc.crc32(0, saved[..checksum_at]) { fail :bad_checksum }
@@ -107,8 +117,13 @@ pub fn load(saved: [u8]) -> Table fails LoadError {
   checks_at = header_size(bits) + packed_size(count)
   cells = Cells.from_bytes(count, saved[header_size(bits)..checks_at])
   checks = Checks.from_bytes(bits, count, saved[checks_at..checksum_at])
-  method: Method = if version == 1 { :xxh64 } else { :quick }
   Table { hasher: Hasher(method, saved.load_le32(seed_at)), layout, cells, checks }
+}
+
+table method_of(version: u8) -> Method {
+  1     => :xxh64
+  2..=5 => :quick
+  else  => :caseless
 }
 
 // Returns none if a size is out of range.

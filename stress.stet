@@ -60,7 +60,7 @@ OverBudget is Shown {
 pub type Table { hasher: Hasher, layout: Layout, cells: Cells, checks: Checks }
   where cells.count == layout.cell_count(),
     checks.count == layout.cell_count(),
-    hasher.method is :quick or (layout is :sections(_) and checks.bits == 0)
+    hasher.method is not :xxh64 or (layout is :sections(_) and checks.bits == 0)
 
 // Whether no word has two different patterns.
 pub spec fn agree(entries: [Entry]) -> Bool {
@@ -258,6 +258,9 @@ pub simd fn Table.find(self, word: Str) -> Pattern? {
 }
 
 pub fn Table.check_bits(self) -> CheckBits { @checks.bits }
+
+// Whether the letters A to Z are taken for a to z. Everything else is always matched exactly.
+pub fn Table.ignores_capitals(self) -> Bool { @hasher.method is :caseless }
 
 // Returns none if this seed doesn't work.
 fn try_seed(entries: [Entry], seed: u32, check_bits: CheckBits = 0) -> Table? fails BuildError {

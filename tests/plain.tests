@@ -240,3 +240,23 @@ test "formats 4 and 5 give the plain reader's answers, with any number of check 
     asked += 1
   }
 }
+
+test "formats 6 to 9 answer as formats 2 to 5 do for the word in lower case" (seed: u32) {
+  version: u8 = each(2, 3, 4, 5)
+  (starts, window, rows) = (13, 4, 21)
+  var rng = random.new(seed)
+  (packed, checks) = (rng.bytes(3 * rows + 1), rng.bytes(rows + 3))
+  layout = u64(if version is 2 | 4 { 8 * rows / 3 } else { starts + (window << 32) })
+  body = if version < 4 { packed } else { concat([[u8(1)], packed, checks]) }
+  exact = load(forged(version, seed, layout, body))
+  caseless = load(forged(version + 4, seed, layout, body))
+  expect caseless.ignores_capitals() and not exact.ignores_capitals()
+
+  var word = ""
+  for _ in 0..40 {
+    expect caseless.lookup(word) == exact.lookup(word.lower_ascii())
+    expect caseless.find(word) == exact.find(word.lower_ascii())
+
+    word.push(u8(rng.below(128)))
+  }
+}

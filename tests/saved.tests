@@ -28,7 +28,7 @@ test "every small size survives saving and loading, in four bits a word and 36 b
 }
 
 test "each field is read and written where the format says" (seed: u32, cells: [u8; 10]) {
-  saved = forged(each(1, 2), seed, 8, cells)
+  saved = forged(each(1, 2, 6), seed, 8, cells)
   expect load(saved).save() == saved
 }
 
@@ -62,17 +62,17 @@ test "a table whose end was erased, as by an unfinished write to flash, is refus
 test "a header that lies is refused, even with a correct checksum" {
   cells = [u8(0); 10]
   lie: u64 = each(0, 7, 9, 1 << 32, 1 << 54, (1 << 54) + 1, (u64(1) << 63) + 8, u64.max_value())
-  expect load(forged(each(1, 2), 0, lie, cells)) fails :wrong_size
-  expect load(forged(each(1, 2), 0, 0, [0])) fails :wrong_size
+  expect load(forged(each(1, 2, 6), 0, lie, cells)) fails :wrong_size
+  expect load(forged(each(1, 2, 6), 0, 0, [0])) fails :wrong_size
   expect load(forged(0, 0, 8, cells)) fails :unknown_version(0)
-  expect load(forged(6, 0, 8, cells)) fails :unknown_version(6)
+  expect load(forged(10, 0, 8, cells)) fails :unknown_version(10)
   expect load("a list of words, and not a table") fails :not_a_table
 }
 
 test "each refusal says what's wrong" {
   expect "{LoadError.not_a_table}" == "this isn't a stress table"
-  expect "{LoadError.unknown_version(6)}"
-    == "the stress table has version 6, and only 1 to 5 are known"
+  expect "{LoadError.unknown_version(10)}"
+    == "the stress table has version 10, and only 1 to 9 are known"
   expect "{LoadError.wrong_size}"
     == "the stress table is damaged: its size doesn't match its header"
   expect "{LoadError.bad_checksum}" == "the stress table is damaged: its checksum doesn't match"
@@ -80,7 +80,8 @@ test "each refusal says what's wrong" {
 
 test "a header for lanes is read as the format says, and refused if it lies" (seed: u32) {
   cells = [u8(5); 3 * (4 + 2 * 2) + 1]
-  saved = forged(3, seed, 4 + (2 << 32), cells)
+  version: u8 = each(3, 7)
+  saved = forged(version, seed, 4 + (2 << 32), cells)
   expect load(saved).save() == saved
 
   // The first two have the right number of rows.
@@ -92,13 +93,14 @@ test "a header for lanes is read as the format says, and refused if it lies" (se
     (4, 65_537),
     (0xffff_ffff, 0xffff_ffff),
   ] {
-    expect load(forged(3, seed, u64(starts) | (u64(window) << 32), cells)) fails :wrong_size
+    expect load(forged(version, seed, u64(starts) | (u64(window) << 32), cells)) fails :wrong_size
   }
 }
 
 test "a header with check bits is read as the format says, and refused if it lies" (seed: u32) {
   // Both layouts have 24 cells, so each check bit takes three bytes.
-  (version, layout) = each((u8(4), u64(8)), (u8(5), u64(1 + (1 << 32))))
+  version: u8 = each(4, 5, 8, 9)
+  layout: u64 = if version is 4 | 8 { 8 } else { 1 + (1 << 32) }
   for bits in 0..=255 {
     saved = forged(version, seed, layout, [u8(bits)] + List.filled(10 + 3 * bits + 3, u8(5)))
     if 1 <= bits <= 16 {
@@ -124,6 +126,7 @@ test "a table that version 1 saved still gives its answers" {
   words = "bear rabbit giraffe elephant banana kangaroo rhinoceros armadillo".words()
   expect words.map(word => Int(toy.lookup(word))) == [0, 1, 2, 3, 4, 5, 6, 7]
   expect toy.check_bits() == 0
+  expect not toy.ignores_capitals()
 }
 
 // The second release wrote these, with seed 1. Never write them again: add a file for a new format.
@@ -138,6 +141,7 @@ fn expect_old_answers(saved: [u8], numbered_count: Size, for_unknown_words: [Int
   expect List.filled_by(20, n => Int(toy.lookup("y".repeat(2 * n + 2)))) == for_unknown_words
   expect toy.save() == saved
   expect toy.check_bits() == 0
+  expect not toy.ignores_capitals()
 }
 
 test "a table that was saved in format 2 still gives its answers" {
@@ -160,6 +164,7 @@ test "a table that was saved with check bits still gives its answers" {
   toy = load(saved)
   words = words_of_every_size() + numbered_words(300)
   expect saved[4] == version and toy.check_bits() == bits
+  expect not toy.ignores_capitals()
   expect_every_pattern(toy, tagged(words))
   expect List.filled_by(20_000, n => toy.find("y{n}")).count(found => found is not none)
     == let_through
