@@ -8,14 +8,15 @@ import ./edges { distinct }
 import ./hashing { Hasher }
 import ./peel { Group, a_part_is_no_larger, degree, is_knot, is_part, places }
 import ./stress {
-  CheckBits, Entry, OverBudget, SeedCount, Table, build, build_within, is_unlucky, load,
+  CheckBits, Entry, OverBudget, SeedCount, Table, build, build_within, is_unlucky_with, load,
 }
 
 // One word can't make a knot. So `build` couldn't keep its claims by calling every seed unlucky.
-pub proof fn a_lone_word_is_never_unlucky(entry: Entry, seed: u32) {
-  claim not is_unlucky([entry], seed)
+pub proof fn a_lone_word_is_never_unlucky(entry: Entry, seed: u32, ignore_capitals: Bool) {
+  claim not is_unlucky_with([entry], seed, ignore_capitals)
 
-  equations = distinct(equations_of([entry], Hasher(:quick, seed)))
+  hasher = Hasher(if ignore_capitals { :caseless } else { :quick }, seed)
+  equations = distinct(equations_of([entry], hasher))
   layout = layout_for(equations.size)
   prove every group: Group {
     not (is_part(group.equations, equations) and is_knot(group.equations, layout))
@@ -34,9 +35,14 @@ pub proof fn check_bits_change_no_outcome(
   seeds: SeedCount,
   one: CheckBits,
   other: CheckBits,
+  ignore_capitals: Bool,
 ) {
-  claim not (build(entries, seeds, one) fails _ and build(entries, seeds, other) returns _)
-  claim if build(entries, seeds, one) fails a and build(entries, seeds, other) fails b { a == b }
+  claim not (build(entries, seeds, one, ignore_capitals) fails _
+    and build(entries, seeds, other, ignore_capitals) returns _)
+  claim if build(entries, seeds, one, ignore_capitals) fails a
+      and build(entries, seeds, other, ignore_capitals) fails b {
+    a == b
+  }
 }
 
 pub proof fn no_more_check_bits_would_fit(
@@ -44,9 +50,10 @@ pub proof fn no_more_check_bits_would_fit(
   budget: Int,
   seeds: SeedCount,
   more: CheckBits,
+  ignore_capitals: Bool,
 ) {
-  claim if build_within(entries, budget, seeds) returns toy
-      and build(entries, seeds, more) returns larger
+  claim if build_within(entries, budget, seeds, ignore_capitals) returns toy
+      and build(entries, seeds, more, ignore_capitals) returns larger
       and larger.save() returns saved {
     more <= toy.check_bits() or saved.size > budget
   }
@@ -57,18 +64,24 @@ pub proof fn a_budget_is_refused_only_if_nothing_fits(
   budget: Int,
   seeds: SeedCount,
   bits: CheckBits,
+  ignore_capitals: Bool,
 ) {
-  claim if build_within(entries, budget, seeds) fails OverBudget(error)
-      and build(entries, seeds, bits) returns toy
+  claim if build_within(entries, budget, seeds, ignore_capitals) fails OverBudget(error)
+      and build(entries, seeds, bits, ignore_capitals) returns toy
       and toy.save() returns saved {
     saved.size >= error.needed > budget and (bits > 0 or saved.size == error.needed)
   }
 }
 
-pub proof fn a_budget_hides_no_error(entries: [Entry], budget: Int, seeds: SeedCount) {
-  claim if build(entries, seeds) fails _ {
-    not (build_within(entries, budget, seeds) returns _
-      or build_within(entries, budget, seeds) fails OverBudget(_))
+pub proof fn a_budget_hides_no_error(
+  entries: [Entry],
+  budget: Int,
+  seeds: SeedCount,
+  ignore_capitals: Bool,
+) {
+  claim if build(entries, seeds, 0, ignore_capitals) fails _ {
+    not (build_within(entries, budget, seeds, ignore_capitals) returns _
+      or build_within(entries, budget, seeds, ignore_capitals) fails OverBudget(_))
   }
 }
 

@@ -21,7 +21,8 @@ import ./hashing { Hasher }
 // One of eight stress patterns. What each number means is up to you.
 pub type Pattern = u8 where it < 8
 
-// Words are compared byte for byte, so "Apple" and "apple" are different words.
+// Words are compared byte for byte, so "Apple" and "apple" are different words, unless the
+// build is asked to ignore capitals.
 pub data Entry { word: Str, pattern: Pattern }
 
 // A table records its seed in 32 bits.
@@ -62,61 +63,96 @@ pub type Table { hasher: Hasher, layout: Layout, cells: Cells, checks: Checks }
     checks.count == layout.cell_count(),
     hasher.method is not :xxh64 or (layout is :sections(_) and checks.bits == 0)
 
+// Two words are the same word to a table if they have the same spelling.
+pub spec fn spelling(word: Str, ignore_capitals: Bool) -> Text {
+  if ignore_capitals { word.lower_ascii() } else { word }
+}
+
 // Whether no word has two different patterns.
-pub spec fn agree(entries: [Entry]) -> Bool {
+pub spec fn agree_with(entries: [Entry], ignore_capitals: Bool) -> Bool {
   every a in entries {
-    every b in entries { a.word != b.word or a.pattern == b.pattern }
+    every b in entries {
+      spelling(a.word, ignore_capitals) != spelling(b.word, ignore_capitals)
+        or a.pattern == b.pattern
+    }
   }
 }
 
 // Whether this describes the first entry that contradicts an earlier one.
-pub spec fn is_first_conflict(entries: [Entry], conflict: Conflict) -> Bool {
+pub spec fn is_first_conflict_with(
+  entries: [Entry],
+  conflict: Conflict,
+  ignore_capitals: Bool,
+) -> Bool {
   any at, entry in entries {
-    agree(entries[..at])
+    agree_with(entries[..at], ignore_capitals)
       and entry.word == conflict.word
       and entry.pattern == conflict.second
       and conflict.first != conflict.second
       and any earlier in entries[..at] {
-        earlier.word == conflict.word and earlier.pattern == conflict.first
+        spelling(earlier.word, ignore_capitals) == spelling(conflict.word, ignore_capitals)
+          and earlier.pattern == conflict.first
       }
   }
 }
 
 // How many different words there are.
-pub spec fn word_count(entries: [Entry]) -> Int {
+pub spec fn word_count_with(entries: [Entry], ignore_capitals: Bool) -> Int {
   decreases entries.size
 
   latest = entries.last() else return 0
   earlier = entries[..entries.size - 1]
-  word_count(earlier) + Int(every entry in earlier { entry.word != latest.word })
+  is_new = every entry in earlier {
+    spelling(entry.word, ignore_capitals) != spelling(latest.word, ignore_capitals)
+  }
+
+  word_count_with(earlier, ignore_capitals) + Int(is_new)
 }
 
 // Whether the words, as this seed hashes them, make a hypergraph that can't be peeled.
-pub spec fn is_unlucky(entries: [Entry], seed: u32) -> Bool {
+pub spec fn is_unlucky_with(entries: [Entry], seed: u32, ignore_capitals: Bool) -> Bool {
   if entries.size > most_entries { return false }
-  equations = equations_of(entries, Hasher(:quick, seed))
+  equations = equations_of(entries, hasher_for(seed, ignore_capitals))
   construction.is_tangled(equations, construction.layout_for(distinct(equations).size))
 }
 
+// These four are the same, for a build that doesn't ignore capitals.
+pub spec fn agree(entries: [Entry]) -> Bool { agree_with(entries, false) }
+
+pub spec fn is_first_conflict(entries: [Entry], conflict: Conflict) -> Bool {
+  is_first_conflict_with(entries, conflict, false)
+}
+
+pub spec fn word_count(entries: [Entry]) -> Int { word_count_with(entries, false) }
+
+pub spec fn is_unlucky(entries: [Entry], seed: u32) -> Bool {
+  is_unlucky_with(entries, seed, false)
+}
+
 // Whether this is the first seed that isn't unlucky.
-spec fn is_first_lucky(entries: [Entry], seed: u32) -> Bool {
+spec fn is_first_lucky(entries: [Entry], seed: u32, ignore_capitals: Bool) -> Bool {
   entries.size <= most_entries
-    and not is_unlucky(entries, seed)
-    and every earlier in 0..Int(seed) { is_unlucky(entries, u32(earlier)) }
+    and not is_unlucky_with(entries, seed, ignore_capitals)
+    and every earlier in 0..Int(seed) { is_unlucky_with(entries, u32(earlier), ignore_capitals) }
 }
 
 // Whether a table has that seed, and the layout that goes with it. Check bits play no part in
 // either.
-spec fn Table.has_first_lucky_seed(self, entries: [Entry], max_seeds: SeedCount) -> Bool {
+spec fn Table.has_first_lucky_seed(
+  self,
+  entries: [Entry],
+  max_seeds: SeedCount,
+  ignore_capitals: Bool,
+) -> Bool {
   @hasher.seed < max_seeds
-    and is_first_lucky(entries, @hasher.seed)
-    and @layout == layout_with(entries, @hasher.seed)
+    and is_first_lucky(entries, @hasher.seed, ignore_capitals)
+    and @layout == layout_with(entries, @hasher.seed, ignore_capitals)
 }
 
-spec fn layout_with(entries: [Entry], seed: u32) -> Layout {
+spec fn layout_with(entries: [Entry], seed: u32, ignore_capitals: Bool) -> Layout {
   require entries.size <= most_entries
 
-  construction.layout_for(distinct(equations_of(entries, Hasher(:quick, seed))).size)
+  construction.layout_for(distinct(equations_of(entries, hasher_for(seed, ignore_capitals))).size)
 }
 
 // Whether this many bytes are at most four bits a word. A small table may have 36 bytes more.
@@ -133,8 +169,16 @@ pub spec fn is_compact_with(bytes: Int, words: Int, check_bits: Int) -> Bool {
 //
 // Each check bit about halves the unknown words that `find` gives a pattern, and takes up to four
 // thirds of a bit for each word.
-pub fn build(entries: [Entry], max_seeds: SeedCount = 64, check_bits: CheckBits = 0) -> Table
-    fails BuildError {
+//
+// With `ignore_capitals`, the table takes the letters A to Z for a to z, both in the entries and in
+// the words that it's asked. So "Polish" and "polish" are one word, and conflict if their patterns
+// differ. Careful: everything else is still matched exactly, so "É" isn't "é".
+pub fn build(
+  entries: [Entry],
+  max_seeds: SeedCount = 64,
+  check_bits: CheckBits = 0,
+  ignore_capitals: Bool = false,
+) -> Table fails BuildError {
   claim terminates
 
   // The limit is written out, so that lowering `most_entries` can't lower the promise with it.
@@ -150,16 +194,21 @@ pub fn build(entries: [Entry], max_seeds: SeedCount = 64, check_bits: CheckBits 
       and every entry in entries { result.find(entry.word) == entry.pattern }
   }
 
+  claim if succeeds { result.ignores_capitals() == ignore_capitals }
+
   // A word with two patterns is always reported as that, and nothing else ever is.
-  claim (fails :conflict(_)) == not agree(entries)
-  claim if fails :conflict(conflict) { is_first_conflict(entries, conflict) }
+  claim (fails :conflict(_)) == not agree_with(entries, ignore_capitals)
+  claim if fails :conflict(conflict) { is_first_conflict_with(entries, conflict, ignore_capitals) }
 
   // It only gives up when every one of its seeds is unlucky.
   claim if fails :out_of_seeds(tried) {
-    tried == max_seeds and every seed in 0..max_seeds { is_unlucky(entries, u32(seed)) }
+    tried == max_seeds
+      and every seed in 0..max_seeds { is_unlucky_with(entries, u32(seed), ignore_capitals) }
   }
 
-  claim if succeeds { result.has_first_lucky_seed(entries, max_seeds) }
+  claim if succeeds {
+    result.has_first_lucky_seed(entries, max_seeds, ignore_capitals)
+  }
 
   // A contradiction is never settled silently in favor of one side.
   claim if any a in entries {
@@ -169,16 +218,16 @@ pub fn build(entries: [Entry], max_seeds: SeedCount = 64, check_bits: CheckBits 
   }
 
   claim if succeeds {
-    is_compact_with(result.save().size, word_count(entries), check_bits)
+    is_compact_with(result.save().size, word_count_with(entries, ignore_capitals), check_bits)
   }
 
   if entries.size > most_entries { too_many_entries() }
   for seed in 0..max_seeds {
     // The first seed would have found any conflict, so the others are only tried for bad luck.
-    invariant seed == 0 or agree(entries)
-    invariant every earlier in 0..seed { is_unlucky(entries, u32(earlier)) }
+    invariant seed == 0 or agree_with(entries, ignore_capitals)
+    invariant every earlier in 0..seed { is_unlucky_with(entries, u32(earlier), ignore_capitals) }
 
-    if try_seed(entries, u32(seed), check_bits) is some(built) { return built }
+    if try_seed(entries, u32(seed), check_bits, ignore_capitals) is some(built) { return built }
   }
 
   fail :out_of_seeds(max_seeds)
@@ -186,41 +235,56 @@ pub fn build(entries: [Entry], max_seeds: SeedCount = 64, check_bits: CheckBits 
 
 // Returns the table that `build` makes with the most check bits that can be saved in `budget`
 // bytes. If `build` fails, so does this, whatever the budget.
-pub fn build_within(entries: [Entry], budget: Int, max_seeds: SeedCount = 64) -> Table
-    fails BuildError | OverBudget {
+pub fn build_within(
+  entries: [Entry],
+  budget: Int,
+  max_seeds: SeedCount = 64,
+  ignore_capitals: Bool = false,
+) -> Table fails BuildError | OverBudget {
   claim terminates
   claim never panics except [too_many_entries]
   claim before too_many_entries() { entries.size > 25_000_000_000 }
 
   claim if succeeds { result.save().size <= budget }
-  claim if succeeds { result == build(entries, max_seeds, result.check_bits()) }
+  claim if succeeds { result.ignores_capitals() == ignore_capitals }
+  claim if succeeds {
+    result == build(entries, max_seeds, result.check_bits(), ignore_capitals)
+  }
+
   claim if succeeds {
     every entry in entries { result.find(entry.word) == entry.pattern }
   }
 
   claim if succeeds {
-    result.has_first_lucky_seed(entries, max_seeds)
+    result.has_first_lucky_seed(entries, max_seeds, ignore_capitals)
       and every more in result.check_bits() + 1..=16 { saved_size(result.layout, more) > budget }
   }
 
-  claim if fails BuildError(error) { build(entries, max_seeds) fails same and same == error }
+  claim if fails BuildError(error) {
+    build(entries, max_seeds, 0, ignore_capitals) fails same and same == error
+  }
+
   claim if fails OverBudget(error) {
-    error.budget == budget and error.needed > budget and build(entries, max_seeds) returns _
+    error.budget == budget
+      and error.needed > budget
+      and build(entries, max_seeds, 0, ignore_capitals) returns _
   }
 
   claim if fails OverBudget(error) {
     every seed: u32 {
-      if is_first_lucky(entries, seed) { error.needed == saved_size(layout_with(entries, seed), 0) }
+      if is_first_lucky(entries, seed, ignore_capitals) {
+        error.needed == saved_size(layout_with(entries, seed, ignore_capitals), 0)
+      }
     }
   }
 
   // The layout depends on how many different words there are, which takes a build to find out.
-  plain = build(entries, max_seeds)
+  plain = build(entries, max_seeds, 0, ignore_capitals)
   needed = saved_size(plain.layout, 0)
   if needed > budget { fail OverBudget { budget, needed } }
   for check_bits in reverse 1..=most_check_bits {
     if saved_size(plain.layout, check_bits) <= budget {
-      return build(entries, max_seeds, check_bits)
+      return build(entries, max_seeds, check_bits, ignore_capitals)
     }
   }
 
@@ -262,8 +326,17 @@ pub fn Table.check_bits(self) -> CheckBits { @checks.bits }
 // Whether the letters A to Z are taken for a to z. Everything else is always matched exactly.
 pub fn Table.ignores_capitals(self) -> Bool { @hasher.method is :caseless }
 
+fn hasher_for(seed: u32, ignore_capitals: Bool) -> Hasher {
+  Hasher(if ignore_capitals { :caseless } else { :quick }, seed)
+}
+
 // Returns none if this seed doesn't work.
-fn try_seed(entries: [Entry], seed: u32, check_bits: CheckBits = 0) -> Table? fails BuildError {
+fn try_seed(
+  entries: [Entry],
+  seed: u32,
+  check_bits: CheckBits = 0,
+  ignore_capitals: Bool = false,
+) -> Table? fails BuildError {
   require entries.size <= most_entries
   claim never panics
   claim if succeeds and result is some(built) {
@@ -272,28 +345,32 @@ fn try_seed(entries: [Entry], seed: u32, check_bits: CheckBits = 0) -> Table? fa
 
   claim if succeeds and result is some(built) {
     built.check_bits() == check_bits
+      and built.ignores_capitals() == ignore_capitals
       and every entry in entries { built.find(entry.word) == entry.pattern }
   }
 
-  claim fails == not agree(entries)
-  claim if succeeds { (result is none) == is_unlucky(entries, seed) }
+  claim fails == not agree_with(entries, ignore_capitals)
+  claim if succeeds {
+    (result is none) == is_unlucky_with(entries, seed, ignore_capitals)
+  }
+
   claim if succeeds and result is some(built) {
-    built.hasher.seed == seed and built.layout == layout_with(entries, seed)
+    built.hasher.seed == seed and built.layout == layout_with(entries, seed, ignore_capitals)
   }
 
   claim if fails {
-    fails :conflict(conflict) and is_first_conflict(entries, conflict)
+    fails :conflict(conflict) and is_first_conflict_with(entries, conflict, ignore_capitals)
   }
 
   claim if succeeds and result is some(built) {
-    is_compact_with(built.save().size, word_count(entries), check_bits)
+    is_compact_with(built.save().size, word_count_with(entries, ignore_capitals), check_bits)
   }
 
-  hasher = Hasher(:quick, seed)
+  hasher = hasher_for(seed, ignore_capitals)
   buckets = Buckets.of(entries, hasher)
   repeats = construction.repeats_in(buckets) catch _ {
     // A clash is almost always one word with two patterns, but two words may share a hash.
-    if first_conflict(entries) is some(conflict) { fail :conflict(conflict) }
+    if first_conflict(entries, ignore_capitals) is some(conflict) { fail :conflict(conflict) }
     proof construction.a_clash_is_a_tangle(
       buckets.equations,
       construction.layout_for(distinct(buckets.equations).size),
@@ -303,8 +380,8 @@ fn try_seed(entries: [Entry], seed: u32, check_bits: CheckBits = 0) -> Table? fa
 
   edge_count = construction.count_without(repeats, entries.size, buckets.equations)
   layout = construction.layout_for(edge_count)
-  proof a_word_has_one_equation(entries, hasher)
-  proof a_layout_is_compact(edge_count, word_count(entries), check_bits)
+  proof a_word_has_one_equation(entries, seed, ignore_capitals)
+  proof a_layout_is_compact(edge_count, word_count_with(entries, ignore_capitals), check_bits)
   (cells, checks) = try construction.solve(buckets, repeats, layout, check_bits)
 
   // This is proved to pass. But a table can't be mended once it's in a toy, so each one is still
@@ -317,17 +394,31 @@ fn try_seed(entries: [Entry], seed: u32, check_bits: CheckBits = 0) -> Table? fa
 }
 
 // Finds the first entry that contradicts an earlier one.
-fn first_conflict(entries: [Entry]) -> Conflict? {
-  claim if result is some(conflict) { is_first_conflict(entries, conflict) } else { agree(entries) }
+fn first_conflict(entries: [Entry], ignore_capitals: Bool) -> Conflict? {
+  claim if result is some(conflict) {
+    is_first_conflict_with(entries, conflict, ignore_capitals)
+  } else {
+    agree_with(entries, ignore_capitals)
+  }
+
+  lowered: List<Text> = if ignore_capitals {
+    entries.map(entry => entry.word.lower_ascii())
+  } else {
+    []
+  }
 
   var patterns = Map<Str, Pattern>()
   for at, entry in entries {
-    invariant every earlier in entries[..at] { patterns.get(earlier.word) == earlier.pattern }
-    invariant every word, _ in patterns {
-      any earlier in entries[..at] { earlier.word == word }
+    invariant every earlier in entries[..at] {
+      patterns.get(spelling(earlier.word, ignore_capitals)) == earlier.pattern
     }
 
-    first = patterns.get_or_insert(entry.word, entry.pattern)
+    invariant every word, _ in patterns {
+      any earlier in entries[..at] { spelling(earlier.word, ignore_capitals) == word }
+    }
+
+    key: Str = if ignore_capitals { lowered[at] } else { entry.word }
+    first = patterns.get_or_insert(key, entry.pattern)
     if first != entry.pattern {
       return Conflict { word: entry.word, first, second: entry.pattern }
     }

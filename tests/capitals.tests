@@ -1,0 +1,143 @@
+// Tables that ignore capitals.
+import codec
+
+import ../stress {
+  BuildError, Conflict, Entry, OverBudget, Pattern, Table, build, build_within, load,
+}
+import ../vocabulary { expect_every_pattern, short_words, tagged, words_of_every_size }
+
+fn two_entries() -> List<Entry> {
+  [Entry { word: "rabbit", pattern: 1 }, Entry { word: "banana", pattern: 4 }]
+}
+
+fn expect_pattern(toy: Table, pattern: Pattern, words: [Str]) {
+  expect_every_pattern(toy, words.map(word => Entry { word, pattern }))
+}
+
+fn let_through(toy: Table, words: [Text]) -> Int { words.count(word => toy.find(word) is not none) }
+
+test "a word gets its pattern however it's capitalized, before and after saving" {
+  built = build(two_entries(), check_bits: 16, ignore_capitals: true)
+  for toy in [load(built.save()), built] {
+    expect toy.ignores_capitals() and toy.check_bits() == 16
+    expect_pattern(toy, 4, ["banana", "Banana", "BANANA", "bAnAnA"])
+    expect_pattern(toy, 1, ["Rabbit"])
+  }
+}
+
+test "the dictionary may have capitals" {
+  entries = [Entry { word: "London", pattern: 1 }, Entry { word: "McDonald", pattern: 4 }]
+  toy = load(build(entries, ignore_capitals: true).save())
+  expect_pattern(toy, 1, ["London", "london", "LONDON"])
+  expect_pattern(toy, 4, ["McDonald", "mcdonald"])
+}
+
+test "a build that doesn't ask to ignore capitals is as it always was" {
+  saved = build(two_entries()).save()
+  expect codec.hex(saved)
+    == "5354525302000000000c00000000000000440000000000000000000000000000bd4c4464"
+
+  toy = load(saved)
+  expect not toy.ignores_capitals()
+  expect toy.lookup("banana") == 4 and toy.lookup("Banana") == 0
+}
+
+test "a million words are known in capitals, and near misses are still turned away" {
+  set_time_limit(120s)
+  words = short_words(1_000_000)
+  saved = build(tagged(words), check_bits: 8, ignore_capitals: true).save()
+  expect saved.size <= 1_833_333
+
+  toy = load(saved)
+  shouted = words.map(word => word.upper_ascii())
+  expect_every_pattern(toy, tagged(shouted))
+  expect let_through(toy, shouted.map(word => "{word}S")) <= 4300
+}
+
+// Each of these pairs differs in the same bit as a capital and its small letter.
+test "only the letters A to Z are affected, in short words and long ones" {
+  (known, other) = each(("é", "É"), ("[", "\{"), ("@", "`"))
+  ending = each("", " and enough letters to make it long")
+  words = List.filled_by(1000, n => "{known}{n}{ending}")
+  toy = build(words.map(word => Entry { word, pattern: 2 }), check_bits: 16, ignore_capitals: true)
+  expect let_through(toy, List.filled_by(1000, n => "{other}{n}{ending}")) <= 3
+}
+
+test "words of every size are known in capitals" {
+  words = words_of_every_size() + ["La".repeat(5000)]
+  toy = build(tagged(words), check_bits: each(0..=16), ignore_capitals: true)
+  shouted = words.map(word => word.upper_ascii())
+  expect_every_pattern(load(toy.save()), tagged(shouted))
+}
+
+test "a budget is used to the last byte when capitals are ignored" {
+  words = short_words(1000)
+  entries = tagged(words)
+  saved = build(entries, check_bits: 5, ignore_capitals: true).save()
+  expect build_within(entries, saved.size, ignore_capitals: true).save() == saved
+
+  (budget, bits) = each((saved.size - 1, 4), (496, 0))
+  toy = build_within(entries, budget, ignore_capitals: true)
+  expect toy.ignores_capitals() and toy.check_bits() == bits
+  expect_pattern(toy, 7, ["W999"])
+  expect build_within(entries, 495, ignore_capitals: true) fails OverBudget {
+    budget: 495,
+    needed: 496,
+  }
+}
+
+test "a word that's repeated in capitals takes no room, in each of the new formats" {
+  set_time_limit(120s)
+  (count, bits, version) = each((1, 0, 6), (400_000, 0, 7), (399_999, 3, 8), (400_000, 3, 9))
+  words = short_words(count)
+  shouted = words.map(word => word.upper_ascii())
+  saved = build(tagged(shouted) + tagged(words), check_bits: bits, ignore_capitals: true).save()
+  expect saved[4] == version
+
+  // Only the version and the checksum differ from those of a table that doesn't ignore capitals.
+  exact = build(tagged(words), check_bits: bits).save()
+  expect saved[5..saved.size - 4] == exact[5..exact.size - 4]
+}
+
+test "two patterns for words that differ only in capitals conflict, if those are ignored" {
+  entries = [Entry { word: "polish", pattern: 1 }, Entry { word: "Polish", pattern: 2 }]
+  expect_every_pattern(build(entries), entries)
+  expect build(entries, check_bits: each(0, 16), ignore_capitals: true) fails :conflict(Conflict {
+    word: "Polish",
+    first: 1,
+    second: 2,
+  })
+
+  expect build_within(entries, each(0, 1000), ignore_capitals: true) fails BuildError.conflict(
+    Conflict { word: "Polish", first: 1, second: 2 }
+  )
+}
+
+// With so few words, most generated lists have one in two forms.
+const forms: [Str] = [
+  "august", "August", "AUGUST", "été", "Été", "Antidisestablishment", "antidisestablishmenT",
+]
+
+test "the first entry that contradicts an earlier one is named as it's written" (
+  tags: List<(u8, Bool)>,
+) {
+  entries = tags.map(((n, is_noun)) => Entry {
+    word: forms[n % forms.size],
+    pattern: if is_noun { 1 } else { 2 },
+  })
+
+  for at, entry in entries {
+    earlier =
+      entries[..at].first_where(other => other.word.equals_no_case_ascii(entry.word)) else continue
+    if earlier.pattern == entry.pattern { continue }
+    _ = build(entries, ignore_capitals: true) catch found {
+      expect found
+        == :conflict(Conflict { word: entry.word, first: earlier.pattern, second: entry.pattern })
+      return
+    }
+
+    panic("a conflict was missed")
+  }
+
+  expect_every_pattern(build(entries, ignore_capitals: true), entries)
+}
