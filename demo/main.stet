@@ -21,7 +21,7 @@ fn make_table() -> List<u8> {
     Entry { word: "rhinoceros", pattern: 6 },
     Entry { word: "armadillo", pattern: 7 },
   ]
-  stress.build_within(entries, free_bytes).save()
+  stress.build_within(entries, free_bytes, ignore_capitals: true).save()
 }
 
 // Guesses the syllables from the length, and stresses the first, as most English words do.
