@@ -1,7 +1,7 @@
 // Builds, saves and loads tables of made-up words, asks for every word in a shuffled order, and
 // prints the times. Each round has a fresh vocabulary, which is built once as it is and once as a
 // merged list in which one word in twenty comes again. `find` is also asked for each word in
-// capitals, which makes it unknown.
+// capitals, which makes it unknown. If the table ignores capitals, those words also end in "!".
 import random
 import stress { CheckBits, Entry }
 import xxh
@@ -38,8 +38,17 @@ fn timed<T: Owned, E>(edit total: Duration, work: fn() -> T fails E) -> T fails 
 }
 
 // Takes one list from the factory to the toy, and returns the saved table.
-fn Tally.run(edit self, entries: [Entry], questions: [Entry], check_bits: CheckBits) -> List<u8> {
-  built = timed(edit @times.build, () => stress.build(entries, check_bits: check_bits))
+fn Tally.run(
+  edit self,
+  entries: [Entry],
+  questions: [Entry],
+  check_bits: CheckBits,
+  ignore_capitals: Bool,
+) -> List<u8> {
+  built = timed(
+    edit @times.build,
+    () => stress.build(entries, check_bits: check_bits, ignore_capitals: ignore_capitals),
+  )
   saved = timed(edit @times.save, () => built.save())
   toy = timed(edit @times.load, () => stress.load(saved))
   @wrong_answers += timed(
@@ -52,7 +61,11 @@ fn Tally.run(edit self, entries: [Entry], questions: [Entry], check_bits: CheckB
     () => questions.count(question => toy.find(question.word) != question.pattern),
   )
 
-  unknown = questions.map(question => question.word.upper_ascii())
+  var unknown = questions.map(question => question.word.upper_ascii())
+  if ignore_capitals {
+    for edit word in unknown { word.push('!') }
+  }
+
   @let_through += timed(
     edit @times.unknown_finds,
     () => unknown.count(word => toy.find(word) is not none),
@@ -76,7 +89,7 @@ fn Times.print(self, name: Str, rounds: Int) {
 }
 
 fn usage() -> u8 {
-  Log.line("usage: bench [WORDS [ROUNDS [CHECK_BITS]]]")
+  Log.line("usage: bench [WORDS [ROUNDS [CHECK_BITS [ignore-capitals]]]]")
   2
 }
 
@@ -86,6 +99,8 @@ fn main() -> u8 {
   bits = (Env.args().get(2) else "0").to_int() else return usage()
   check_bits = CheckBits.of(bits) else return usage()
   if count < 1 or rounds < 1 { return usage() }
+  ignore_capitals = Env.args().size > 3
+  if Env.args().get(3) is some(option) and option != "ignore-capitals" { return usage() }
 
   var rng = random.new(1), distinct = Tally {}, merged = Tally {}, bytes = 0, mismatches = 0
   var digest: u64 = 0
@@ -94,12 +109,12 @@ fn main() -> u8 {
     var entries = words.map(word => Entry { word, pattern: u8(rng.below(8)) })
     var questions = copy entries
     rng.shuffle(edit questions)
-    saved = distinct.run(entries, questions, check_bits)
+    saved = distinct.run(entries, questions, check_bits, ignore_capitals)
 
     entries.extend(questions[..count / 20])
     rng.shuffle(edit entries)
     rng.shuffle(edit questions)
-    mismatches += Int(merged.run(entries, questions, check_bits) != saved)
+    mismatches += Int(merged.run(entries, questions, check_bits, ignore_capitals) != saved)
     bytes = max(bytes, saved.size)
     digest = xxh.xxh64(saved, digest)
   }

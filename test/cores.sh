@@ -7,16 +7,16 @@ mkdir -p tmp
 stet build bench/main.stet -o tmp/cores
 
 digest_on() {
-  report=$(STET_CORES=$1 tmp/cores "$words" 3 "$bits") || exit 1
+  report=$(STET_CORES=$1 tmp/cores "$words" 3 $options) || exit 1
   echo "$report" | grep '^digest of the tables: '
 }
 
 for words in 20000 150000 400000; do
-  for bits in 0 11; do
+  for options in 0 11 "11 ignore-capitals"; do
     expected=$(digest_on 1)
     for cores in 2 3 4 8; do
       found=$(digest_on $cores)
-      echo "$words words, $bits check bits, $cores cores, $found"
+      echo "$words words, options $options, $cores cores, $found"
       [ "$found" = "$expected" ]
     done
   done

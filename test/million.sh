@@ -9,8 +9,9 @@ stet build bench/main.stet -o tmp/million
 
 figure() { echo "$report" | sed -n "s/^$1: \([0-9]*\).*/\1/p"; }
 
-for bits in 0 1 8 16; do
-  report=$(tmp/million 1000000 1 $bits)
+for options in 0 1 8 16 "0 ignore-capitals" "8 ignore-capitals"; do
+  bits=${options%% *}
+  report=$(tmp/million 1000000 1 $options)
   echo "$report"
 
   [ "$(figure 'words')" -eq 1000000 ]
