@@ -3,6 +3,8 @@
 
 must not panic
 
+part proofs/hashing
+
 import splitmix
 import xxh
 
@@ -43,6 +45,9 @@ pub inline fn Hasher.hash(self, word: [u8]) -> u64 {
 
 // A lookup mustn't allocate, so this can't make a copy of the whole word in lower case.
 fn Hasher.caseless_hash(self, word: [u8]) -> u64 {
+  claim result == @quick_hash(word.lower_ascii())
+
+  proof parts_are_lowered(word, word.lower_ascii())
   (outer, inner) = parts_of(word) else return caseless_xxh64(word, @seed)
   @mix(lowered(outer), lowered(inner), word.size)
 }
@@ -68,6 +73,10 @@ inline fn parts_of(word: [u8]) -> (u64, u64)? {
 // Puts eight bytes in lower case at once. Each sum carries into a byte's top bit if its other seven
 // have reached a letter, and a capital lacks only the bit that's two below that.
 inline fn lowered(bytes: u64) -> u64 {
+  claim every k in 0..8 {
+    u8.wrap(result >> (8 * k)) == u8.wrap(bytes >> (8 * k)).lower_ascii()
+  } by bits
+
   ones: u64 = 0x0101_0101_0101_0101
   low_seven = bytes & (0x7f * ones)
   from_a = low_seven + (0x80 - 'A') * ones
@@ -77,11 +86,23 @@ inline fn lowered(bytes: u64) -> u64 {
 }
 
 fn caseless_xxh64(word: [u8], seed: u32) -> u64 {
+  claim result == xxh.xxh64_spec(word.lower_ascii(), seed)
+
+  spec lower = word.lower_ascii()
   var state = xxh.Xxh64(seed), piece = [u8(0); piece_size]
-  for start in 0..word.size by piece_size {
+  proof xxh.new_matches_spec64(state, seed, lower)
+  var start = 0
+  while start < word.size {
+    invariant 0 <= start <= word.size
+    invariant state.hash_after(lower[start..]) == xxh.xxh64_spec(lower, seed)
+
     size = min(piece_size, word.size - start)
     for at in 0..size { piece[at] = word[start + at].lower_ascii() }
+    spec earlier = state
     state.add(piece[..size])
+    prove piece[..size] + lower[start + size..] == lower[start..]
+    proof xxh.adds_concatenate64(earlier, state, piece[..size], lower[start + size..])
+    start += size
   }
 
   state.digest()

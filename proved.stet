@@ -9,6 +9,7 @@ import ./hashing { Hasher }
 import ./peel { Group, a_part_is_no_larger, degree, is_knot, is_part, places }
 import ./stress {
   CheckBits, Entry, OverBudget, SeedCount, Table, build, build_within, is_unlucky_with, load,
+  spelling,
 }
 
 // One word can't make a knot. So `build` couldn't keep its claims by calling every seed unlucky.
@@ -105,4 +106,31 @@ pub proof fn a_changed_byte_is_refused(saved: [u8], damaged: [u8], at: Size, byt
 
   end = saved.size - 4
   if at < end { crc.crc32_shows_change(0, saved[..end], at, byte) }
+}
+
+pub proof fn capitals_change_no_answer(toy: Table, word: Str, other: Str) {
+  require toy.ignores_capitals(), differ_only_in_capitals(word, other)
+  claim toy.lookup(other) == toy.lookup(word) and toy.find(other) == toy.find(word)
+  claim load(toy.save()).lookup(other) == toy.lookup(word)
+  claim load(toy.save()).find(other) == toy.find(word)
+
+  only_capitals_share_a_spelling(word, other)
+  a_saved_table_loads_unchanged(toy)
+}
+
+// So `build` can't report a conflict between words that differ in anything else.
+pub proof fn only_capitals_share_a_spelling(word: Str, other: Str) {
+  claim (spelling(word, true) == spelling(other, true)) == differ_only_in_capitals(word, other)
+  claim (spelling(word, false) == spelling(other, false)) == (word == other)
+}
+
+// This shares no code with the package, so that one slip can't change both.
+spec fn differ_only_in_capitals(a: Str, b: Str) -> Bool {
+  a.size == b.size and every at in 0..a.size {
+    a[at] == b[at] or is_capital_of(a[at], b[at]) or is_capital_of(b[at], a[at])
+  }
+}
+
+spec fn is_capital_of(capital: u8, small: u8) -> Bool {
+  'A' <= capital <= 'Z' and Int(small) == Int(capital) + 32
 }

@@ -35,10 +35,21 @@ pub fn table_within(entries: [Entry], budget: Int) -> Table {
   stress.build_within(entries, budget)
 }
 
+pub fn caseless_table_for(entries: [Entry]) -> Table {
+  claim if succeeds {
+    result.ignores_capitals() and every entry in entries { result.find(entry.word) == entry.pattern }
+  }
+
+  claim (fails :conflict(_)) == not stress.agree_with(entries, true)
+
+  stress.build(entries, ignore_capitals: true)
+}
+
 fn main() {
   toy = table_for([Entry { word: "banana", pattern: 4 }])
   Console.print("{toy.lookup("banana")}")
   Console.print("{table_within([], 100).check_bits()}")
+  Console.print("{caseless_table_for([]).ignores_capitals()}")
 }
 END
 
