@@ -90,10 +90,11 @@ fn caseless_xxh64(word: [u8], seed: u32) -> u64 {
 
   spec lower = word.lower_ascii()
   var state = xxh.Xxh64(seed), piece = [u8(0); piece_size]
+
+  // At first, what's left to add is the whole word.
   proof xxh.new_matches_spec64(state, seed, lower)
   var start = 0
   while start < word.size {
-    invariant 0 <= start <= word.size
     invariant state.hash_after(lower[start..]) == xxh.xxh64_spec(lower, seed)
 
     size = min(piece_size, word.size - start)

@@ -26,7 +26,7 @@ proof fn parts_are_lowered(word: [u8], lower: [u8]) {
     a_part_is_lowered(word, lower, step, size - 4 - step)
   } else if 1 <= size <= 3 {
     lone_bytes_are_lowered(word[0], word[size - 1])
-    lone_bytes_are_lowered(word[size >> 1], 0)
+    lone_bytes_are_lowered(word[size >> 1], 0)  // The inner part has only the middle byte.
   }
 }
 
