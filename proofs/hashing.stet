@@ -12,7 +12,7 @@ spec fn Hasher.quick_hash(self, word: [u8]) -> u64 {
 }
 
 proof fn parts_are_lowered(word: [u8], lower: [u8]) {
-  require lower == word.lower_ascii()
+  require word.size <= Size.max_items(), lower == word.lower_ascii()
   claim if parts_of(word) is some((outer, inner)) {
     parts_of(lower) == (lowered(outer), lowered(inner))
   } else {
