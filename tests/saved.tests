@@ -171,6 +171,26 @@ test "a table that was saved with check bits still gives its answers" {
   expect toy.save() == saved
 }
 
+// So did the release that let a table ignore capitals, from "Word0" and so on.
+const format_6: [u8] = embed "tables/format-6.bin"
+const format_7: [u8] = embed "tables/format-7.bin"
+const format_8: [u8] = embed "tables/format-8.bin"
+const format_9: [u8] = embed "tables/format-9.bin"
+
+test "a saved table that ignores capitals still gives its answers" {
+  (version, bits, let_through) = each((6, 0, 20_000), (7, 0, 20_000), (8, 5, 641), (9, 5, 641))
+  tables = [format_6, format_7, format_8, format_9]
+  saved = tables[version - 6]
+  toy = load(saved)
+  words = words_of_every_size() + numbered_words(300)
+  shouted = words.map(word => word.upper_ascii())
+  expect saved[4] == version and toy.check_bits() == bits and toy.ignores_capitals()
+  expect_every_pattern(toy, tagged(words) + tagged(shouted))
+  expect List.filled_by(20_000, n => toy.find("Y{n}")).count(found => found is not none)
+    == let_through
+  expect toy.save() == saved
+}
+
 test "a table with lanes is refused if it's damaged" {
   whole = if each(3, 5) == 3 { format_3 } else { format_5 }
   var saved = copy whole
