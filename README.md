@@ -8,33 +8,38 @@ Add the package to your project with `stet add PATH/TO/THIS/FOLDER toy/stress`, 
     fn main() {
       // At the factory. A pattern is a number from 0 to 7, and you choose what each one means.
       entries = [Entry { word: "rabbit", pattern: 1 }, Entry { word: "banana", pattern: 4 }]
-      saved = stress.build(entries, check_bits: 8).save()
+      saved = stress.build(entries, check_bits: 8, ignore_capitals: true).save()
 
       // In the toy. About one unknown word in 256 gets an arbitrary pattern, and the rest get none.
       toy = stress.load(saved)
       usual_pattern: stress.Pattern = 1
-      Console.print("{toy.find("banana") else usual_pattern}")  // This prints 4.
+      Console.print("{toy.find("Banana") else usual_pattern}")  // This prints 4.
       Console.print("{toy.find("rabbits") else usual_pattern}")  // This falls back, and prints 1.
     }
 
-**"Unknown" is certain, but a pattern isn't.** The table has no words to compare with, so an unknown word can get an arbitrary pattern, which looks just like a real one. `lookup` gives one to every unknown word. With k check bits, `find` gives one to about 1 in 2^k, and so to all of them if there are none. Words are matched byte for byte, so "Banana" is unknown here. Settle case and Unicode form before you build, and in the same way before you look up.
+**"Unknown" is certain, but a pattern isn't.** The table has no words to compare with, so an unknown word can get an arbitrary pattern, which looks just like a real one. `lookup` gives one to every unknown word. With k check bits, `find` gives one to about 1 in 2^k, and so to all of them if there are none.
+
+**Only the letters A to Z can have their capitals ignored.** Words are matched byte for byte, unless you build with `ignore_capitals: true`. Then "banana", "Banana" and "BANANA" are one word, both in the dictionary and in the toy, since the saved table remembers the choice. Everything else is still matched exactly, so "É" isn't "é". Settle the case of other letters, and Unicode form, before you build, and in the same way before you look up.
+
+Such a table can't tell "Polish" from "polish", or "US" from "us". If the dictionary gives them different patterns, the build fails with `:conflict`, and you have to choose one.
 
 | Call | What it does |
 |-|-|
-| `build(entries, max_seeds = 64, check_bits = 0)` | Makes a `Table`, with 0 to 16 check bits. It fails with `:conflict` if a word has two different patterns, and with `:out_of_seeds` if no seed works. It takes up to 25 billion entries. Repeating an entry, or reordering them, gives the same table. |
-| `build_within(entries, budget, max_seeds = 64)` | Makes the table with the most check bits that can be saved in `budget` bytes. It fails as `build` does, or else with `OverBudget { budget, needed }` if even a table with none is too large. It takes two builds' time. |
+| `build(entries, max_seeds = 64, check_bits = 0, ignore_capitals = false)` | Makes a `Table`, with 0 to 16 check bits. It fails with `:conflict` if a word has two different patterns, and with `:out_of_seeds` if no seed works. It takes up to 25 billion entries. Repeating an entry, or reordering them, gives the same table. |
+| `build_within(entries, budget, max_seeds = 64, ignore_capitals = false)` | Makes the table with the most check bits that can be saved in `budget` bytes. It fails as `build` does, or else with `OverBudget { budget, needed }` if even a table with none is too large. It takes two builds' time. |
 | `Table.lookup(word)` | Returns the word's pattern, from one hash and three cell reads. |
 | `Table.find(word)` | Returns the same pattern, or none if the word is certainly unknown, from one hash and at most six reads. |
 | `Table.check_bits()` | Returns how many check bits the table has. |
+| `Table.ignores_capitals()` | Returns whether it was built to ignore capitals. Tables that earlier releases saved don't. |
 | `Table.save()` | Returns the table as bytes, which are the same on every machine. saving.stet describes them. |
 | `load(saved)` | Copies a table out of those bytes. It fails with `:not_a_table`, `:unknown_version`, `:wrong_size` or `:bad_checksum`. |
 
 The type `CheckBits` only holds 0 to 16, so any other number doesn't compile, or panics. For a number from outside, use `CheckBits.of(n)`, which returns none if it's out of range.
 
-The demo is a toy that hums the words that you give it, and falls back on a rule of thumb for those that it doesn't know:
+The demo is a toy that hums the words that you give it, with or without capitals, and falls back on a rule of thumb for those that it doesn't know:
 
     stet build demo/main.stet -o tmp/demo
-    tmp/demo banana kangaroo rabbits
+    tmp/demo Banana KANGAROO rabbits
 
 ## How it works
 Each word hashes (hashing.stet) to three cells of three bits, whose XOR is its pattern (edges.stet). `build` hashes the words on all cores (buckets.stet), sets aside the repeats (repeats.stet), peels the hypergraph that the words make, and fills the cells in reverse order (peel.stet). If peeling stalls, it tries the next seed. At every size that was measured, the first seed worked over 75% of the time for random words, and at a million words about 97%. Short words that follow a pattern, such as serial numbers, can do worse, but even the worst list that was tried worked with over half of the seeds.
@@ -45,7 +50,9 @@ The number of words decides the layout (construction.stet):
 
 With k check bits, each cell has a check cell of k bits (checks.stet), and a word's three XOR to a fingerprint of its hash. They're filled from the same peeling. An unknown word's three only match its fingerprint by chance.
 
-`load` still reads the tables that the first release saved, in format 1, and they give the same answers. New tables with no check bits are in format 2 or 3, which the first release refuses with `:unknown_version`. Those with check bits are in format 4 or 5, which every earlier release refuses in the same way.
+A table that ignores capitals puts A to Z in lower case as it hashes a word, without allocating. It's the same size as a table of the words in lower case.
+
+`load` still reads the tables that the first release saved, in format 1, and they give the same answers. New tables with no check bits are in format 2 or 3, which the first release refuses with `:unknown_version`. Those with check bits are in format 4 or 5, and those that ignore capitals, with or without check bits, are in formats 6 to 9. A release from before either feature refuses its formats in the same way.
 
 These are for a million made-up words of 3 to 14 letters and no check bits, on a shared machine with four cores, whose times vary by up to a factor of two:
 
@@ -73,17 +80,23 @@ These are for a million such words with check bits. They were measured on a slow
 
 The known words were shuffled, so each had to come from memory, and the unknown ones weren't. In the same runs, `lookup` took about 45 ns on the known words with any number of check bits, and saving or loading took under 1 ms.
 
-To time your own machine, on ten vocabularies with 8 check bits:
+With no check bits or with 8, ignoring capitals added up to 15% to the time to build a million words, and up to about 11 ns to a `lookup` or a `find`.
+
+To time your own machine, on ten vocabularies with 8 check bits, and then ignoring capitals too:
 
     stet build bench/main.stet -o tmp/bench
     tmp/bench 1000000 10 8
+    tmp/bench 1000000 10 8 ignore-capitals
 
 The hash (one multiplication for a word of 1 to 16 bytes, and XXH64 for any other) and the checksum (CRC-32) aren't cryptographic. Two words that were crafted to collide can make `build` fail with `:out_of_seeds`, however many seeds it has, and someone who edits a table can correct its checksum.
 
 ## What's proved
+These hold whether or not capitals are ignored. If they are, entries that differ only in the case of A to Z count as one word, and no others do.
+
 Building, for any list of up to 25 billion entries:
 - `build` and `build_within` always end, and never panic. A longer list is their one panic.
 - Every word that was supplied gets its own pattern back, from both `lookup` and `find`, with any number of check bits.
+- The table says that it ignores capitals exactly when you asked for that.
 - It fails with `:conflict` exactly when some word has two patterns. The error names the first entry that contradicts an earlier one, and both patterns.
 - Otherwise it returns a table, unless every seed was unlucky. A seed is only unlucky if some of the words, as it hashes them, can't be peeled: each of their cells is shared with another of them, or 65,536 share one cell. Repeats can't cause that.
 - Check bits change neither whether a build succeeds nor its error.
@@ -93,6 +106,7 @@ Building, for any list of up to 25 billion entries:
 
 Saving, loading and looking up:
 - A table that's saved and loaded again is the same table, and gives the same answers.
+- If a table says that it ignores capitals, changing the case of any of a word's letters A to Z never changes what `lookup` or `find` gives, also after saving and loading.
 - `load` refuses a saved table that has any one byte changed, is cut short, or has bytes added to its end.
 - A lookup makes exactly three reads of the table, one for each cell.
 - `find` makes six at most. Any pattern that it gives is the lookup's, and with no check bits it always gives one.
@@ -102,7 +116,7 @@ The claims are on `build`, `build_within`, `lookup`, `find` and `load`, and in p
 
 ### Where the proofs stop
 - They don't say that unlucky seeds are rare. Whether a seed is unlucky is defined by the package's own hash and layout, so a poor change to either would leave the proofs true. And by calculation, the 64-bit hash makes nearly every seed unlucky beyond about ten billion different words.
-- They don't say that `find` ever turns an unknown word away.
+- They don't say that `find` ever turns an unknown word away, even one such as "É" for "é".
 - They don't say what a saved table's bytes mean. If `build`, `save`, `load` and `lookup` all changed together, only the tests would notice.
 - They say nothing about time, and assume that memory doesn't run out.
 - They assume the claims of Stet's libraries, and that work on several cores has the result of a plain loop.
@@ -113,7 +127,9 @@ The claims are on `build`, `build_within`, `lookup`, `find` and `load`, and in p
 ## What's only tested
 - That most seeds work, from 10 words to 400,000.
 - That each check bit about halves the unknown words that get through. The tests try near misses with 1 to 16 check bits on tables of 0 to 400,000 words, and with 1, 8 and 16 on a million.
-- That old tables keep their answers, and that a table with no check bits is saved as it was before. The tests have a saved table in each of formats 1 to 5, and a plain reader of each format. The one in format 3 is small, so they also compare a table of 400,000 words with a digest of the second release's.
+- That a table that ignores capitals still turns away words that differ in something else, such as "É" for "é", or "{" for "[".
+- That old tables keep their answers, and that a table that doesn't ignore capitals is saved as it was before. The tests have a saved table in each of formats 1 to 9, and a plain reader of formats 1 to 5, with which 6 to 9 are compared in turn. They also compare tables of up to 400,000 words, with and without check bits, with digests of those that earlier releases built.
+- That a table that ignores capitals has a version from 6 to 9, which earlier releases don't know.
 - That the table is the same whatever the order of the entries, their repeats, or the number of cores (test/cores.sh).
 - The speed, and the figures above. A million words go through building, saving and loading (test/million.sh).
 - That damage to several bytes is refused. About one in four billion randomly damaged tables would pass the checksum.
