@@ -91,18 +91,18 @@ To time your own machine, on ten vocabularies with 8 check bits, and then ignori
 The hash (one multiplication for a word of 1 to 16 bytes, and XXH64 for any other) and the checksum (CRC-32) aren't cryptographic. Two words that were crafted to collide can make `build` fail with `:out_of_seeds`, however many seeds it has, and someone who edits a table can correct its checksum.
 
 ## What's proved
-These hold whether or not capitals are ignored. If they are, entries that differ only in the case of A to Z count as one word, and no others do.
+These hold whether or not capitals are ignored. When they're ignored, entries that differ only in the case of A to Z count as one word. Any other difference makes two words.
 
 Building, for any list of up to 25 billion entries:
 - `build` and `build_within` always end, and never panic. A longer list is their one panic.
 - Every word that was supplied gets its own pattern back, from both `lookup` and `find`, with any number of check bits.
 - The table says that it ignores capitals exactly when you asked for that.
-- It fails with `:conflict` exactly when some word has two patterns. The error names the first entry that contradicts an earlier one, and both patterns.
-- Otherwise it returns a table, unless every seed was unlucky. A seed is only unlucky if some of the words, as it hashes them, can't be peeled: each of their cells is shared with another of them, or 65,536 share one cell. Repeats can't cause that.
+- `build` fails with `:conflict` exactly when some word has two patterns. The error names the first entry that contradicts an earlier one, and both patterns.
+- With no conflict, `build` returns a table, or fails with `:out_of_seeds` if every seed was unlucky. A seed is unlucky if it leaves a group of words in which none has a cell to itself, or puts 65,536 words on one cell. Repeats can't cause that.
 - Check bits change neither whether a build succeeds nor its error.
 - From 1,000 different words up, the saved table takes at most four bits for each, plus four thirds of a bit for each check bit, with its header and checksum. A smaller one may take 36 bytes more, plus 12 for each check bit. Repeats take no room.
-- A table built to a budget never exceeds it. It's the table that `build` makes with that many check bits, and none with more would fit.
-- `build_within` fails with `build`'s error if there is one. Otherwise it only fails if no table fits, and gives the budget and the size with no check bits.
+- A table built to a budget never exceeds it, and has as many check bits as fit. It's the same table that `build` makes with that many.
+- `build_within` fails with `build`'s error if there is one. Otherwise it only fails if no table fits, and then its error gives the budget and the size with no check bits.
 
 Saving, loading and looking up:
 - A table that's saved and loaded again is the same table, and gives the same answers.
@@ -110,12 +110,13 @@ Saving, loading and looking up:
 - `load` refuses a saved table that has any one byte changed, is cut short, or has bytes added to its end.
 - A lookup makes exactly three reads of the table, one for each cell.
 - `find` makes six at most. Any pattern that it gives is the lookup's, and with no check bits it always gives one.
-- No bytes can crash `load`, and no word can crash `lookup` or `find`. The compiler also checks that those two never allocate, though that doesn't cover JavaScript.
+- No bytes can crash `load`, and no word can crash `lookup` or `find`.
+- `lookup` and `find` never allocate. The compiler checks that as it builds this package, but not for JavaScript, or for a program that imports it. To check your own native build, put `claim never allocates` on your function that calls them.
 
 The claims are on `build`, `build_within`, `lookup`, `find` and `load`, and in proved.stet. The lemmas are in proofs/.
 
 ### Where the proofs stop
-- They don't say that unlucky seeds are rare. Whether a seed is unlucky is defined by the package's own hash and layout, so a poor change to either would leave the proofs true. And by calculation, the 64-bit hash makes nearly every seed unlucky beyond about ten billion different words.
+- They don't say that unlucky seeds are rare. Whether a seed is unlucky is defined by the package's own hash and layout, so a poor change to either would leave the proofs true. Two crafted words can already make every seed unlucky. And by calculation, the 64-bit hash makes nearly every seed unlucky beyond about ten billion different words.
 - They don't say that `find` ever turns an unknown word away, even one such as "É" for "é".
 - They don't say what a saved table's bytes mean. If `build`, `save`, `load` and `lookup` all changed together, only the tests would notice.
 - They say nothing about time, and assume that memory doesn't run out.
