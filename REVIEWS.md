@@ -22,3 +22,23 @@ README.md names each of these gaps, so none is a bug. But each could hurt a user
 4. **A table that's edited on purpose loads.** I changed one cell of the table for "rabbit" (1) and "banana" (4), and corrected its checksum. It loaded, and gave 0 for "banana". This matters only if a toy takes tables from a source that isn't trusted.
 
 I couldn't try the gap at ten billion words, which don't fit in this machine's memory.
+
+## 2027-01-07, of 306b48c
+**No bug found.** This review looked where the one above didn't.
+
+### What I tried
+All of this went through callers that aren't committed.
+- **Other kinds of build.** JavaScript, Wasm, `--dev`, `--min` and `--no-avx512` gave the same saved bytes and answers as the usual build, for 104 tables of 0 to 400,000 words, with and without check bits and capitals. Valgrind reported nothing.
+- **A table inside the program.** One that's built or loaded in a `const` is the same as one made at run time. Such a table answered correctly from freestanding C, and words of 0 to 200 bytes beside an unreadable page crashed nothing.
+- **Several callers at once.** Builds from tasks, from a parallel loop, from eight Python threads and after a fork all gave the same bytes as a build alone. So did builds after 74 others had been stopped by a limit on processor time. Threads that shared a table got the right answers.
+- **Words that people wrote.** 780,000 words and names from source code, and 2.3 million with "un" and "ing" added. No answer was wrong. With 7 check bits, plurals, swapped letters and stray punctuation got through within 5% of the expected rate. A separate reader in Python agreed with `find` on formats 2 to 9.
+- **A search for unlucky lists.** About 96,000 lists of 10 to 900,000 words that differ only in a few places. All built, none needed more than nine seeds, and none let through too many near misses. Of 410 more lists, each tried with 400 seeds, the worst worked with 66% of them.
+- **An update that stops halfway.** About 26,000 splices of an old table and a new one were all refused. So was every pair of flipped bits in four small tables.
+- **"As fast as today."** At a million words, building and asking take the same time as in 58c4948 (with 0 and 8 check bits) and 3c651a7 (with none), within this machine's noise, and the tables are the same.
+- **An importer's checks.** slow/importer.sh passes, and so does a release with `claim never allocates` on a caller of `lookup` and `find`, as README.md suggests.
+
+### For the owner to decide
+- Gaps 1 and 2 above still stand. You settled 3 and 4 in the ticket for check bits (869e04c): "crafted words and forged tables stay documented limits."
+- **A toy with a microcontroller can't run this package.** Stet has no target for one, or for any 32-bit processor (`stet doc LOW-LEVEL`), and README.md doesn't say so. Such a toy would need a reader of its own for the saved table.
+
+I didn't run it on any processor but x86-64. A build for 64-bit ARM fails on this machine, whose toolchain lacks that runtime.
