@@ -22,6 +22,16 @@ pub fn table_for(entries: [Entry]) -> Table {
   }
 
   claim (fails :conflict(_)) == not stress.agree(entries)
+  claim if fails :conflict(conflict) { stress.is_first_conflict(entries, conflict) }
+  claim if fails :out_of_seeds(_) { stress.is_unlucky(entries, 0) }
+  claim if succeeds { stress.is_compact(result.save().size, stress.word_count(entries)) }
+
+  // A contradiction is never settled silently in favor of one side.
+  claim if any a in entries {
+    any b in entries { a.word == b.word and a.pattern != b.pattern }
+  } {
+    fails
+  }
 
   stress.build(entries)
 }
@@ -41,8 +51,13 @@ pub fn caseless_table_for(entries: [Entry]) -> Table {
   }
 
   claim (fails :conflict(_)) == not stress.agree_with(entries, true)
+  claim if fails :conflict(conflict) { stress.is_first_conflict_with(entries, conflict, true) }
+  claim if fails :out_of_seeds(_) { stress.is_unlucky_with(entries, 0, true) }
+  claim if succeeds {
+    stress.is_compact_with(result.save().size, stress.word_count_with(entries, true), 3)
+  }
 
-  stress.build(entries, ignore_capitals: true)
+  stress.build(entries, check_bits: 3, ignore_capitals: true)
 }
 
 fn main() {

@@ -52,3 +52,12 @@ test "the error gives the budget and the bytes needed" {
   error = OverBudget { budget: 495, needed: 496 }
   expect "{error}" == "the budget is 495 bytes, and the table needs 496 even with no check bits"
 }
+
+test "a budget decides the version of a table of no words that ignores capitals" {
+  expect build_within([], 34, ignore_capitals: true) fails OverBudget { budget: 34, needed: 35 }
+  for (budget, size, version, bits) in [(43, 35, 6, 0), (44, 44, 8, 1), (106, 105, 8, 16)] {
+    toy = build_within([], budget, ignore_capitals: true)
+    saved = toy.save()
+    expect saved.size == size and saved[4] == version and toy.check_bits() == bits
+  }
+}

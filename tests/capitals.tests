@@ -158,3 +158,26 @@ test "the first entry that contradicts an earlier one is named as it's written" 
 
   expect_every_pattern(build(entries, ignore_capitals: true), entries)
 }
+
+test "the conflict is the first to be contradicted, and there's none if capitals count" {
+  entries = [
+    Entry { word: "US", pattern: 2 },
+    Entry { word: "Polish", pattern: 1 },
+    Entry { word: "POLISH", pattern: 1 },
+    Entry { word: "polish", pattern: 2 },
+    Entry { word: "us", pattern: 0 },
+  ]
+  expect_every_pattern(build(entries), entries)
+  _ = build(entries, ignore_capitals: true) catch error {
+    expect "{error}" == `"polish" was given both pattern 1 and pattern 2`
+    return
+  }
+
+  panic("a conflict was missed")
+}
+
+test "an accented letter has to keep its case and its Unicode form" {
+  toy = build([Entry { word: "caf\u{e9}", pattern: 1 }], check_bits: 16, ignore_capitals: true)
+  expect_pattern(toy, 1, ["caf\u{e9}", "Caf\u{e9}", "CAF\u{e9}"])
+  expect toy.find("CAF\u{c9}") is none and toy.find("cafe\u{301}") is none
+}

@@ -67,3 +67,14 @@ test "a stall in lanes is followed by a fresh seed, unless there's none left" {
   expect version_of(saved) == 3 and seed_of(saved) == 1
   expect_every_pattern(load(saved), entries)
 }
+
+test "so it is with check bits, when capitals are ignored" {
+  set_time_limit(120s)
+  words = List.filled_by(400_000, n => "28-{n}")
+  entries = tagged(words)
+  expect build(entries, max_seeds: 1, check_bits: 3, ignore_capitals: true) fails :out_of_seeds(1)
+
+  saved = build(entries, max_seeds: 2, check_bits: 3, ignore_capitals: true).save()
+  expect saved.size == 365_666 and version_of(saved) == 9 and seed_of(saved) == 1
+  expect_every_pattern(load(saved), entries)
+}

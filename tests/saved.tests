@@ -201,3 +201,37 @@ test "a table with lanes is refused if it's damaged" {
     saved[at] = whole[at]
   }
 }
+
+fn readme_table() -> List<u8> {
+  entries = [Entry { word: "rabbit", pattern: 1 }, Entry { word: "banana", pattern: 4 }]
+  build(entries, check_bits: 8, ignore_capitals: true).save()
+}
+
+test "README.md's example saves as these 76 bytes" {
+  saved = readme_table()
+  expect codec.hex(saved)
+    == "5354525308000000000c00000000000000084400000000000000000000000000008d00f00000"
+      + "0000000000000000000000000000000000000000000000000000000000000000000077f4d4f9"
+
+  toy = load(saved)
+  expect toy.find("Banana") == 4 and toy.find("rabbits") is none
+}
+
+fn with_version(saved: [u8], version: u8) -> List<u8> {
+  concat([saved[..4], [version], saved[5..]])
+}
+
+test "a table with another version's number is refused" {
+  saved = readme_table()
+
+  // Only version 4 has the same fields as this table's, which is 8.
+  expect load(with_version(saved, 4)) fails :bad_checksum
+  expect load(with_version(saved, each(1, 2, 3, 5, 6, 7, 9))) fails :wrong_size
+  expect load(with_version(saved, 0)) fails :unknown_version(0)
+  expect load(with_version(saved, 10)) fails :unknown_version(10)
+}
+
+test "the version is only read if there's room for a header and a checksum" {
+  expect load(concat(["STRS", [10], List.filled(15, u8(0))])) fails :wrong_size
+  expect load(concat(["STRS", [10], List.filled(16, u8(0))])) fails :unknown_version(10)
+}
