@@ -6,10 +6,12 @@
 // Careful: a table stores none of its words, so looking up an unknown one gives an arbitrary
 // pattern, and not an error. If the table has check bits, `find` can tell most of them, but not
 // all.
+//
+// saving.stet has `save` and `load`, and terms.stet defines the terms that the claims use.
 
 pub module
 
-part saving, proofs/stress
+part saving, terms, proofs/stress
 
 import ./buckets { Buckets, equations_of }
 import ./cells { Cells }
@@ -62,107 +64,6 @@ pub type Table { hasher: Hasher, layout: Layout, cells: Cells, checks: Checks }
   where cells.count == layout.cell_count(),
     checks.count == layout.cell_count(),
     hasher.method is not :xxh64 or (layout is :sections(_) and checks.bits == 0)
-
-// Two words are the same word to a table if they have the same spelling.
-pub spec fn spelling(word: Str, ignore_capitals: Bool) -> Text {
-  if ignore_capitals { word.lower_ascii() } else { word }
-}
-
-// Whether no word has two different patterns.
-pub spec fn agree_with(entries: [Entry], ignore_capitals: Bool) -> Bool {
-  every a in entries {
-    every b in entries {
-      spelling(a.word, ignore_capitals) != spelling(b.word, ignore_capitals)
-        or a.pattern == b.pattern
-    }
-  }
-}
-
-// Whether this describes the first entry that contradicts an earlier one.
-pub spec fn is_first_conflict_with(
-  entries: [Entry],
-  conflict: Conflict,
-  ignore_capitals: Bool,
-) -> Bool {
-  any at, entry in entries {
-    agree_with(entries[..at], ignore_capitals)
-      and entry.word == conflict.word
-      and entry.pattern == conflict.second
-      and conflict.first != conflict.second
-      and any earlier in entries[..at] {
-        spelling(earlier.word, ignore_capitals) == spelling(conflict.word, ignore_capitals)
-          and earlier.pattern == conflict.first
-      }
-  }
-}
-
-// How many different words there are.
-pub spec fn word_count_with(entries: [Entry], ignore_capitals: Bool) -> Int {
-  decreases entries.size
-
-  latest = entries.last() else return 0
-  earlier = entries[..entries.size - 1]
-  is_new = every entry in earlier {
-    spelling(entry.word, ignore_capitals) != spelling(latest.word, ignore_capitals)
-  }
-
-  word_count_with(earlier, ignore_capitals) + Int(is_new)
-}
-
-// Whether the words, as this seed hashes them, make a hypergraph that can't be peeled.
-pub spec fn is_unlucky_with(entries: [Entry], seed: u32, ignore_capitals: Bool) -> Bool {
-  if entries.size > most_entries { return false }
-  equations = equations_of(entries, hasher_for(seed, ignore_capitals))
-  construction.is_tangled(equations, construction.layout_for(distinct(equations).size))
-}
-
-// These four are the same, for a build that doesn't ignore capitals.
-pub spec fn agree(entries: [Entry]) -> Bool { agree_with(entries, false) }
-
-pub spec fn is_first_conflict(entries: [Entry], conflict: Conflict) -> Bool {
-  is_first_conflict_with(entries, conflict, false)
-}
-
-pub spec fn word_count(entries: [Entry]) -> Int { word_count_with(entries, false) }
-
-pub spec fn is_unlucky(entries: [Entry], seed: u32) -> Bool {
-  is_unlucky_with(entries, seed, false)
-}
-
-// Whether this is the first seed that isn't unlucky.
-spec fn is_first_lucky(entries: [Entry], seed: u32, ignore_capitals: Bool) -> Bool {
-  entries.size <= most_entries
-    and not is_unlucky_with(entries, seed, ignore_capitals)
-    and every earlier in 0..Int(seed) { is_unlucky_with(entries, u32(earlier), ignore_capitals) }
-}
-
-// Whether a table has that seed, and the layout that goes with it. Check bits play no part in
-// either.
-spec fn Table.has_first_lucky_seed(
-  self,
-  entries: [Entry],
-  max_seeds: SeedCount,
-  ignore_capitals: Bool,
-) -> Bool {
-  @hasher.seed < max_seeds
-    and is_first_lucky(entries, @hasher.seed, ignore_capitals)
-    and @layout == layout_with(entries, @hasher.seed, ignore_capitals)
-}
-
-spec fn layout_with(entries: [Entry], seed: u32, ignore_capitals: Bool) -> Layout {
-  require entries.size <= most_entries
-
-  construction.layout_for(distinct(equations_of(entries, hasher_for(seed, ignore_capitals))).size)
-}
-
-// Whether this many bytes are at most four bits a word. A small table may have 36 bytes more.
-pub spec fn is_compact(bytes: Int, words: Int) -> Bool { is_compact_with(bytes, words, 0) }
-
-// Each check bit may add four thirds of a bit a word to that, and 12 bytes more to a small table.
-pub spec fn is_compact_with(bytes: Int, words: Int, check_bits: Int) -> Bool {
-  slack = if words < 1000 { 36 + 12 * check_bits } else { 0 }
-  3 * 8 * (bytes - slack) <= (3 * 4 + 4 * check_bits) * words
-}
 
 // Returns a table that gives each entry's word its pattern. It tries up to `max_seeds` seeds, and
 // most seeds work. An entry may be repeated, and the order of the entries makes no difference.
@@ -218,7 +119,7 @@ pub fn build(
   }
 
   claim if succeeds {
-    is_compact_with(result.save().size, word_count_with(entries, ignore_capitals), check_bits)
+    fits_its_room(result.save().size, word_count_with(entries, ignore_capitals), check_bits)
   }
 
   if entries.size > most_entries { too_many_entries() }
@@ -273,7 +174,7 @@ pub fn build_within(
   claim if fails OverBudget(error) {
     every seed: u32 {
       if is_first_lucky(entries, seed, ignore_capitals) {
-        error.needed == saved_size(layout_with(entries, seed, ignore_capitals), 0)
+        error.needed == saved_size(layout_of(entries, seed, ignore_capitals), 0)
       }
     }
   }
@@ -355,7 +256,7 @@ fn try_seed(
   }
 
   claim if succeeds and result is some(built) {
-    built.hasher.seed == seed and built.layout == layout_with(entries, seed, ignore_capitals)
+    built.hasher.seed == seed and built.layout == layout_of(entries, seed, ignore_capitals)
   }
 
   claim if fails {
@@ -363,7 +264,7 @@ fn try_seed(
   }
 
   claim if succeeds and result is some(built) {
-    is_compact_with(built.save().size, word_count_with(entries, ignore_capitals), check_bits)
+    fits_its_room(built.save().size, word_count_with(entries, ignore_capitals), check_bits)
   }
 
   hasher = hasher_for(seed, ignore_capitals)

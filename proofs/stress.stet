@@ -19,5 +19,5 @@ proof fn a_word_has_one_equation(entries: [Entry], seed: u32, ignore_capitals: B
 
 proof fn a_layout_is_compact(edge_count: Size, words: Int, bits: CheckBits) {
   require edge_count <= most_entries, edge_count <= words
-  claim is_compact_with(saved_size(construction.layout_for(edge_count), bits), words, bits)
+  claim fits_its_room(saved_size(construction.layout_for(edge_count), bits), words, bits)
 }
