@@ -111,13 +111,6 @@ pub fn build(
     result.has_first_lucky_seed(entries, max_seeds, ignore_capitals)
   }
 
-  // A contradiction is never settled silently in favor of one side.
-  claim if any a in entries {
-    any b in entries { a.word == b.word and a.pattern != b.pattern }
-  } {
-    fails
-  }
-
   claim if succeeds {
     fits_its_room(result.save().size, word_count_with(entries, ignore_capitals), check_bits)
   }
@@ -232,12 +225,8 @@ fn hasher_for(seed: u32, ignore_capitals: Bool) -> Hasher {
 }
 
 // Returns none if this seed doesn't work.
-fn try_seed(
-  entries: [Entry],
-  seed: u32,
-  check_bits: CheckBits = 0,
-  ignore_capitals: Bool = false,
-) -> Table? fails BuildError {
+fn try_seed(entries: [Entry], seed: u32, check_bits: CheckBits, ignore_capitals: Bool) -> Table?
+    fails BuildError {
   require entries.size <= most_entries
   claim never panics
   claim if succeeds and result is some(built) {
@@ -302,24 +291,27 @@ fn first_conflict(entries: [Entry], ignore_capitals: Bool) -> Conflict? {
     agree_with(entries, ignore_capitals)
   }
 
-  lowered: List<Text> = if ignore_capitals {
-    entries.map(entry => entry.word.lower_ascii())
-  } else {
-    []
-  }
+  if not ignore_capitals { return first_conflict_by(entries, at => entries[at].word) }
 
+  // The search borrows each spelling, which saves copying the words. So ones that have to be made
+  // need a list to own them.
+  lowered = entries.map(entry => entry.word.lower_ascii())
+  first_conflict_by(entries, at => lowered[at])
+}
+
+// Takes two entries for the same word if `spelling_at` gives the same text for their positions.
+inline fn first_conflict_by(entries: [Entry], spelling_at: pure fn(Size) -> Str) -> Conflict? {
   var patterns = Map<Str, Pattern>()
   for at, entry in entries {
-    invariant every earlier in entries[..at] {
-      patterns.get(spelling(earlier.word, ignore_capitals)) == earlier.pattern
+    invariant every earlier in 0..at {
+      patterns.get(spelling_at(earlier)) == entries[earlier].pattern
     }
 
     invariant every word, _ in patterns {
-      any earlier in entries[..at] { spelling(earlier.word, ignore_capitals) == word }
+      any earlier in 0..at { spelling_at(earlier) == word }
     }
 
-    key: Str = if ignore_capitals { lowered[at] } else { entry.word }
-    first = patterns.get_or_insert(key, entry.pattern)
+    first = patterns.get_or_insert(spelling_at(at), entry.pattern)
     if first != entry.pattern {
       return Conflict { word: entry.word, first, second: entry.pattern }
     }

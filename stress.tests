@@ -42,11 +42,16 @@ test "an unknown word gets some pattern, even from an empty table" (word: Text, 
   expect build(tagged(words)).lookup(word) < 8
 }
 
+// Tries one seed with `build`'s defaults.
+fn table_for_seed(entries: [Entry], seed: u32) -> Table? {
+  try_seed(entries, seed, check_bits: 0, ignore_capitals: false)
+}
+
 // Returns a vocabulary for which peeling stalls with each of the first two seeds.
 fn unlucky_words() -> List<Text> {
   for count in 0..2000 {
     words = numbered_words(count)
-    if [0, 1].all(seed => try_seed(tagged(words), u32(seed)) is none) { return words }
+    if [0, 1].all(seed => table_for_seed(tagged(words), u32(seed)) is none) { return words }
   }
 
   panic("no vocabulary stalled twice")
@@ -96,7 +101,10 @@ test "most seeds work, at every scale" {
   words = numbered_words(count)
   entries = tagged(words)
   var solved = 0
-  for seed in 0..seeds { solved += Int(try_seed(entries, u32(seed)) is not none) }
+  for seed in 0..seeds {
+    solved += Int(table_for_seed(entries, u32(seed)) is not none)
+  }
+
   expect 100 * solved >= 70 * seeds
 }
 
@@ -167,11 +175,11 @@ fn colliding_words() -> (u32, List<Text>) {
 test "two words with the same hash aren't a conflict, and only cost a seed if they disagree" {
   (seed, words) = colliding_words()
   expect words.all(word => Hasher(:quick, seed).hash(word) == 0)
-  expect try_seed(tagged(words), seed) is none
-  expect try_seed(tagged(words), seed + 1) is not none
+  expect table_for_seed(tagged(words), seed) is none
+  expect table_for_seed(tagged(words), seed + 1) is not none
 
   agreeing = words.map(word => Entry { word, pattern: 6 })
-  expect_every_pattern(try_seed(agreeing, seed) else panic("it stalled"), agreeing)
+  expect_every_pattern(table_for_seed(agreeing, seed) else panic("it stalled"), agreeing)
 }
 
 // XXH64, which hashes words of over 16 bytes, has collisions that no seed undoes. In these two, the
