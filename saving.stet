@@ -1,23 +1,17 @@
 // The saved form of a table. Its numbers are little-endian.
 //
 //   4 bytes   "STRS"
-//   1 byte    the format's version
+//   1 byte    the version, whose row in `Format` says which hash, layout and check bits it has
 //   4 bytes   the seed
-//   8 bytes   the layout's sizes
-//   1 byte    in versions 4 and 5, the number of check bits, from 1 to 16
+//   8 bytes   for sections, the number of cells in each
+//             for lanes, 4 bytes for the number of starts and 4 for the window
+//   1 byte    only with check bits, how many there are, from 1 to 16
 //   the cells, packed as cells.stet describes
-//   in versions 4 and 5, the check cells, packed as checks.stet describes
+//   only with check bits, the check cells, packed as checks.stet describes
 //   4 bytes   the CRC-32 of everything before it
 //
-// Versions 1 and 2 have sections, and the layout's bytes are the number of cells in each. Version 1
-// hashes every word with XXH64, and is no longer built. Version 3 has lanes, and the layout's bytes
-// are 4 for the number of starts and 4 for the window.
-//
-// Versions 4 and 5 are 2 and 3 with check bits. In version 5, all of lane 0's check cells come
-// first, then lane 1's, and so on.
-//
-// Versions 6 to 9 are 2 to 5 for a table that ignores capitals. They have the same fields, and a
-// word is hashed with its letters A to Z in lower case.
+// With lanes, all of lane 0's check cells come first, then lane 1's, and so on. hashing.stet
+// defines each hash, and edges.stet says how a hash picks a word's cells and its fingerprint.
 
 part of stress
 
@@ -29,15 +23,34 @@ import ./edges { Lanes, SectionSize, Starts, Window }
 import ./hashing { Method }
 
 const magic = "STRS"
-const newest_version = 9
 const version_at = 4
 const seed_at = 5
 const layout_at = 9
 const check_bits_at = 17
 const checksum_size = 4
 
-// Ignoring capitals adds this to a table's version.
-const caseless_offset = 4
+type LayoutKind = sections | lanes
+
+// What each version means. Toys keep their tables for years, so a new format goes at the end, and
+// no row may change or move. `build` doesn't make version 1, and `:caseless` is what ignores
+// capitals.
+table Format | method: Method | layout: LayoutKind | has_check_bits: Bool {
+  version_1  | :xxh64         | :sections          | false
+  version_2  | :quick         | :sections          | false
+  version_3  | :quick         | :lanes             | false
+  version_4  | :quick         | :sections          | true
+  version_5  | :quick         | :lanes             | true
+  version_6  | :caseless      | :sections          | false
+  version_7  | :caseless      | :lanes             | false
+  version_8  | :caseless      | :sections          | true
+  version_9  | :caseless      | :lanes             | true
+}
+
+const newest_version = Format.all.size
+
+fn Format.version(self) -> u8 { u8(Int(self) + 1) }
+
+fn Format.of_version(version: u8) -> Format? { try Format.all.get(Int(version) - 1) }
 
 pub type LoadError = not_a_table | unknown_version(u8) | wrong_size | bad_checksum
 
@@ -60,7 +73,7 @@ pub fn Table.save(self) -> List<u8> {
   var saved = List<u8>()
   saved.reserve_exact(saved_size(@layout, @checks.bits))
   saved.extend(magic)
-  saved.push(@version())
+  saved.push(@format().version())
   saved.put_le32(@hasher.seed)
   match @layout {
     :sections(section_size) => saved.put_le64(u64(section_size))
@@ -77,15 +90,24 @@ pub fn Table.save(self) -> List<u8> {
   saved
 }
 
-// A table takes the oldest version that can hold it, so that as many toys as possible can load it.
-fn Table.version(self) -> u8 {
-  if @hasher.method is :xxh64 { return 1 }
-  base: u8 = match @layout {
-    :sections(_) => if @checks.bits == 0 { 2 } else { 4 }
-    :lanes(_) => if @checks.bits == 0 { 3 } else { 5 }
+// A table's format has only what the table uses, so that as many toys as possible can load it.
+fn Table.format(self) -> Format {
+  claim never panics  // So every table has a row.
+
+  layout: LayoutKind = match @layout {
+    :sections(_) => :sections
+    :lanes(_) => :lanes
   }
 
-  if @ignores_capitals() { base + caseless_offset } else { base }
+  for format in Format.all {
+    if format.method == @hasher.method
+        and format.layout == layout
+        and format.has_check_bits == (@checks.bits > 0) {
+      return format
+    }
+  }
+
+  never
 }
 
 fn header_size(bits: CheckBits) -> Size { check_bits_at + Int(bits > 0) }
@@ -103,12 +125,10 @@ pub fn load(saved: [u8]) -> Table fails LoadError {
   if not saved.starts_with(magic) { fail :not_a_table }
   if saved.size < header_size(0) + checksum_size { fail :wrong_size }
   version = saved[version_at]
-  if not 1 <= version <= newest_version { fail :unknown_version(version) }
+  format = Format.of_version(version) else fail :unknown_version(version)
 
-  method = method_of(version)
-  base = if method is :caseless { version - caseless_offset } else { version }
-  layout = layout_in(saved, base) else fail :wrong_size
-  bits = check_bits_in(saved, base) else fail :wrong_size
+  layout = layout_in(saved, format) else fail :wrong_size
+  bits = check_bits_in(saved, format) else fail :wrong_size
   if saved.size != saved_size(layout, bits) { fail :wrong_size }
   checksum_at = saved.size - checksum_size
   if saved.load_le32(checksum_at) != crc.crc32(0, saved[..checksum_at]) { fail :bad_checksum }
@@ -117,32 +137,27 @@ pub fn load(saved: [u8]) -> Table fails LoadError {
   checks_at = header_size(bits) + packed_size(count)
   cells = Cells.from_bytes(count, saved[header_size(bits)..checks_at])
   checks = Checks.from_bytes(bits, count, saved[checks_at..checksum_at])
-  Table { hasher: Hasher(method, saved.load_le32(seed_at)), layout, cells, checks }
-}
-
-table method_of(version: u8) -> Method {
-  1     => :xxh64
-  2..=5 => :quick
-  else  => :caseless
+  Table { hasher: Hasher(format.method, saved.load_le32(seed_at)), layout, cells, checks }
 }
 
 // Returns none if a size is out of range.
-fn layout_in(saved: [u8], version: u8) -> Layout? {
+fn layout_in(saved: [u8], format: Format) -> Layout? {
   require saved.size >= header_size(0)
 
-  if version is 1 | 2 | 4 {
-    return :sections(try SectionSize.of(saved.load_le64(layout_at)))
+  match format.layout {
+    :sections => :sections(try SectionSize.of(saved.load_le64(layout_at)))
+    :lanes => {
+      starts = try Starts.of(saved.load_le32(layout_at))
+      :lanes(Lanes { starts, window: try Window.of(saved.load_le32(layout_at + 4)) })
+    }
   }
-
-  starts = try Starts.of(saved.load_le32(layout_at))
-  :lanes(Lanes { starts, window: try Window.of(saved.load_le32(layout_at + 4)) })
 }
 
-// Returns none if the number is out of range for this version.
-fn check_bits_in(saved: [u8], version: u8) -> CheckBits? {
+// Returns none if the number is out of range for this format.
+fn check_bits_in(saved: [u8], format: Format) -> CheckBits? {
   require saved.size > check_bits_at
 
-  if version < 4 { return 0 }
+  if not format.has_check_bits { return 0 }
   if saved[check_bits_at] == 0 { return none }
   CheckBits.of(saved[check_bits_at])
 }
