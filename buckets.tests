@@ -1,5 +1,5 @@
 import ./stress { Pattern }
-import ./vocabulary { numbered_words, tagged }
+import ./tests/helpers/vocabulary { numbered_words, tagged }
 
 fn expect_every_edge_once(entries: [Entry], hasher: Hasher) {
   buckets = Buckets.of(entries, hasher)

@@ -1,7 +1,7 @@
 import ./edges { answer, lane_of, passes }
 import ./hashing { Hasher }
 import ./stress { Entry }
-import ./vocabulary { numbered_words, tagged }
+import ./tests/helpers/vocabulary { numbered_words, tagged }
 
 // Only large tables are given lanes, so these tests ask for them.
 test "lanes give every edge its answer, with or without repeats, and most seeds work" {

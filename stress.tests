@@ -1,10 +1,9 @@
 import splitmix
 
-import ./vocabulary { expect_every_pattern, numbered_words, tagged }
+import ./tests/helpers/vocabulary { entries_of, expect_every_pattern, numbered_words, tagged }
 
 test "any vocabulary gets its patterns back" (patterns: Map<Text, Pattern>) {
-  var entries = List<Entry>()
-  for word, pattern in patterns { entries.push(Entry { word, pattern }) }
+  entries = entries_of(patterns)
   expect_every_pattern(build(entries), entries)
 }
 

@@ -1,5 +1,5 @@
+import ./helpers/vocabulary { expect_every_pattern, short_words, tagged }
 import ../stress { BuildError, Conflict, Entry, OverBudget, build, build_within }
-import ../vocabulary { expect_every_pattern, short_words, tagged }
 
 test "a thousand words need 496 bytes, whatever their order and repeats" {
   words = short_words(1000)

@@ -2,20 +2,11 @@
 import codec
 import xxh
 
-import ../stress {
-  BuildError, Conflict, Entry, OverBudget, Pattern, Table, build, build_within, load,
+import ./helpers/vocabulary {
+  expect_every_pattern, expect_pattern, let_through, short_words, tagged, two_entries,
+  words_of_every_size,
 }
-import ../vocabulary { expect_every_pattern, short_words, tagged, words_of_every_size }
-
-fn two_entries() -> List<Entry> {
-  [Entry { word: "rabbit", pattern: 1 }, Entry { word: "banana", pattern: 4 }]
-}
-
-fn expect_pattern(toy: Table, pattern: Pattern, words: [Str]) {
-  expect_every_pattern(toy, words.map(word => Entry { word, pattern }))
-}
-
-fn let_through(toy: Table, words: [Text]) -> Int { words.count(word => toy.find(word) is not none) }
+import ../stress { BuildError, Conflict, Entry, OverBudget, build, build_within, load }
 
 test "a word gets its pattern however it's capitalized, before and after saving" {
   built = build(two_entries(), check_bits: 16, ignore_capitals: true)
@@ -68,7 +59,7 @@ test "a million words are known in capitals, and near misses are still turned aw
   toy = load(saved)
   shouted = words.map(word => word.upper_ascii())
   expect_every_pattern(toy, tagged(shouted))
-  expect let_through(toy, shouted.map(word => "{word}S")) <= 4300
+  expect let_through(toy, 1_000_000, n => "W{n}S") <= 4300
 }
 
 // Each of these pairs differs in the same bit as a capital and its small letter.
@@ -77,7 +68,7 @@ test "only the letters A to Z are affected, in short words and long ones" {
   ending = each("", " and enough letters to make it long")
   words = List.filled_by(1000, n => "{known}{n}{ending}")
   toy = build(words.map(word => Entry { word, pattern: 2 }), check_bits: 16, ignore_capitals: true)
-  expect let_through(toy, List.filled_by(1000, n => "{other}{n}{ending}")) <= 3
+  expect let_through(toy, 1000, n => "{other}{n}{ending}") <= 3
 }
 
 test "words of every size are known in capitals" {

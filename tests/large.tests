@@ -2,12 +2,9 @@
 // it through each of its outcomes there, and just below.
 import xxh
 
+import ./helpers/formats { seed_of, version_of }
+import ./helpers/vocabulary { expect_every_pattern, numbered_words, tagged }
 import ../stress { Conflict, Entry, build, load }
-import ../vocabulary { expect_every_pattern, numbered_words, tagged }
-
-fn version_of(saved: [u8]) -> u8 { saved[4] }
-
-fn seed_of(saved: [u8]) -> u32 { saved.load_le32(5) }
 
 // The digests are of the second release's tables, which are too large to keep here. While they
 // match, this reads the very bytes that a toy would have. If you mean to build other cells, record

@@ -4,9 +4,9 @@ import random
 import splitmix
 import xxh
 
-import ./forging { forged }
+import ./helpers/formats { forged }
 import ../stress { BuildError, Conflict, Entry, Pattern, build, load }
-import ../vocabulary { expect_every_pattern, numbered_words, tagged }
+import ./helpers/vocabulary { expect_every_pattern, numbered_words, tagged }
 
 data PlainTable { seed: u32, section_size: Size, cells: List<u8> }
 

@@ -1,8 +1,10 @@
 import codec
 
-import ./forging { forged }
-import ../stress { Entry, LoadError, Pattern, build, load }
-import ../vocabulary { expect_every_pattern, numbered_words, tagged, words_of_every_size }
+import ./helpers/formats { forged }
+import ./helpers/vocabulary {
+  entries_of, expect_every_pattern, numbered_words, tagged, two_entries, words_of_every_size,
+}
+import ../stress { LoadError, Pattern, build, load }
 
 fn saved_sample() -> List<u8> {
   words = numbered_words(40)
@@ -12,8 +14,7 @@ fn saved_sample() -> List<u8> {
 test "any vocabulary gets its patterns back after saving and loading" (
   patterns: Map<Text, Pattern>,
 ) {
-  var entries = List<Entry>()
-  for word, pattern in patterns { entries.push(Entry { word, pattern }) }
+  entries = entries_of(patterns)
   expect_every_pattern(load(build(entries).save()), entries)
 }
 
@@ -203,8 +204,7 @@ test "a table with lanes is refused if it's damaged" {
 }
 
 fn readme_table() -> List<u8> {
-  entries = [Entry { word: "rabbit", pattern: 1 }, Entry { word: "banana", pattern: 4 }]
-  build(entries, check_bits: 8, ignore_capitals: true).save()
+  build(two_entries(), check_bits: 8, ignore_capitals: true).save()
 }
 
 test "README.md's example saves as these 76 bytes" {

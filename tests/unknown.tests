@@ -1,25 +1,10 @@
 // Tables with check bits: the room that they take, and the unknown words that they let through.
 import codec
 
-import ../stress { CheckBits, Entry, Pattern, Table, build, load }
-import ../vocabulary { expect_every_pattern, short_words, tagged }
-
-fn two_entries() -> List<Entry> {
-  [Entry { word: "rabbit", pattern: 1 }, Entry { word: "banana", pattern: 4 }]
+import ./helpers/vocabulary {
+  entries_of, expect_every_pattern, let_through, short_words, tagged, two_entries,
 }
-
-// Returns how many of `count` words get a pattern, each of which has to be the lookup's.
-fn let_through(toy: Table, count: Size, word_for: fn(Size) -> Text) -> Int {
-  var passed = 0
-  for n in 0..count {
-    word = word_for(n)
-    pattern = toy.find(word) else continue
-    expect pattern == toy.lookup(word)
-    passed += 1
-  }
-
-  passed
-}
+import ../stress { CheckBits, Pattern, build, load }
 
 test "only 0 to 16 check bits are accepted" {
   for bits in -20..300 { expect (CheckBits.of(bits) is not none) == (0 <= bits <= 16) }
@@ -66,8 +51,7 @@ test "any vocabulary is known with any check bits, before and after saving" (
   patterns: Map<Text, Pattern>,
   bits: CheckBits,
 ) {
-  var entries = List<Entry>()
-  for word, pattern in patterns { entries.push(Entry { word, pattern }) }
+  entries = entries_of(patterns)
   toy = build(entries, check_bits: bits)
   expect toy.check_bits() == bits
   expect_every_pattern(toy, entries)
