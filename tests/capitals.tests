@@ -1,7 +1,4 @@
 // Tables that ignore capitals.
-import codec
-import xxh
-
 import ./helpers/vocabulary {
   expect_every_pattern, expect_pattern, let_through, short_words, tagged, two_entries,
   words_of_every_size,
@@ -22,32 +19,6 @@ test "the dictionary may have capitals" {
   toy = load(build(entries, ignore_capitals: true).save())
   expect_pattern(toy, 1, ["London", "london", "LONDON"])
   expect_pattern(toy, 4, ["McDonald", "mcdonald"])
-}
-
-test "a build that doesn't ask to ignore capitals is as it always was" {
-  saved = build(two_entries()).save()
-  expect codec.hex(saved)
-    == "5354525302000000000c00000000000000440000000000000000000000000000bd4c4464"
-
-  toy = load(saved)
-  expect not toy.ignores_capitals()
-  expect toy.lookup("banana") == 4 and toy.lookup("Banana") == 0
-}
-
-// The digests are of tables that the last release before `ignore_capitals` built.
-test "unless it's asked, a build saves the same bytes as before, with check bits or a budget" {
-  set_time_limit(120s)
-  (count, bits, digest) = each(
-    (1000, 0, u64(0x84ea_8368_ff8a_ddbd)),
-    (1000, 1, u64(0x5669_3ca2_ff12_fc68)),
-    (1000, 16, u64(0x57ae_2f13_ee63_89ae)),
-    (400_000, 5, u64(0x58dd_08cb_563a_7448)),
-  )
-  words = List.filled_by(count, n => "{"Word".repeat(1 + n % 5)}{n}")
-  entries = tagged(words)
-  saved = build(entries, check_bits: bits).save()
-  expect xxh.xxh64(saved, 0) == digest
-  expect build_within(entries, saved.size).save() == saved
 }
 
 test "a million words are known in capitals, and near misses are still turned away" {

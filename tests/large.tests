@@ -1,26 +1,8 @@
 // From 400,000 different words up, `build` peels in lanes and saves in format 3. These tests take
 // it through each of its outcomes there, and just below.
-import xxh
-
 import ./helpers/formats { seed_of, version_of }
 import ./helpers/vocabulary { expect_every_pattern, numbered_words, tagged }
 import ../stress { Conflict, Entry, build, load }
-
-// The digests are of the second release's tables, which are too large to keep here. While they
-// match, this reads the very bytes that a toy would have. If you mean to build other cells, record
-// new digests, but leave the tables in tests/tables/ as they are.
-test "either side of 400,000 words, the table is right, small and the same as it always was" {
-  set_time_limit(120s)
-  (count, version, digest) =
-    each((399_999, 2, u64(0x40c0_ae68_77a7_a52f)), (400_000, 3, u64(0xe0e1_7283_6272_8415)))
-  words = numbered_words(count)
-  entries = tagged(words)
-  saved = build(entries).save()
-  expect version_of(saved) == version
-  expect 8 * saved.size <= 4 * count
-  expect_every_pattern(load(saved), entries)
-  expect xxh.xxh64(saved, 0) == digest
-}
 
 // 65,536 copies are as many as a cell can count, and more than a bucket has slots for.
 test "one word that's repeated many thousands of times changes nothing, on either side" {

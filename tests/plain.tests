@@ -1,5 +1,5 @@
-// Compares the package with a plain version, which writes format 1 just as the first release did.
-// It shares no code with the package, so that one slip can't change both.
+// Compares the package with a plain version, which builds tables in format 1 and reads formats 2
+// to 5. It shares no code with the package, so that one slip can't change both.
 import random
 import splitmix
 import xxh

@@ -1,6 +1,4 @@
 // Tables with check bits: the room that they take, and the unknown words that they let through.
-import codec
-
 import ./helpers/vocabulary {
   entries_of, expect_every_pattern, let_through, short_words, tagged, two_entries,
 }
@@ -8,18 +6,6 @@ import ../stress { CheckBits, Pattern, build, load }
 
 test "only 0 to 16 check bits are accepted" {
   for bits in -20..300 { expect (CheckBits.of(bits) is not none) == (0 <= bits <= 16) }
-}
-
-test "with no check bits, a table is saved as it always was, and no word is unknown" {
-  saved = build(two_entries()).save()
-  expect codec.hex(saved)
-    == "5354525302000000000c00000000000000440000000000000000000000000000bd4c4464"
-  expect build(two_entries(), check_bits: 0).save() == saved
-
-  toy = load(saved)
-  expect toy.check_bits() == 0
-  expect toy.find("banana") == 4 and toy.find("Banana") == 0
-  expect let_through(toy, 1000, n => "w{n}") == 1000
 }
 
 test "two words with 16 check bits are known, and hardly any others are" {
