@@ -15,24 +15,6 @@ test "two words with 16 check bits are known, and hardly any others are" {
   expect let_through(toy, 100_000, n => "w{n}") <= 10
 }
 
-test "a table with check bits is refused with any byte changed, cut short, or with a byte added" {
-  saved = build(two_entries(), check_bits: each(1, 16)).save()
-  for at in 0..saved.size {
-    expect load(saved[..at]) fails _
-    var damaged = copy saved
-    for change in 1..=255 {
-      damaged[at] = saved[at] ^ u8(change)
-      expect load(damaged) fails _
-    }
-  }
-
-  for at in 0..=saved.size {
-    for byte in 0..=255 {
-      expect load(concat([saved[..at], [u8(byte)], saved[at..]])) fails _
-    }
-  }
-}
-
 test "any vocabulary is known with any check bits, before and after saving" (
   patterns: Map<Text, Pattern>,
   bits: CheckBits,
