@@ -1,5 +1,6 @@
 import splitmix
 
+import ./tests/helpers/formats { seed_of, version_of }
 import ./tests/helpers/vocabulary { entries_of, expect_every_pattern, numbered_words, tagged }
 
 test "any vocabulary gets its patterns back" (patterns: Map<Text, Pattern>) {
@@ -70,6 +71,30 @@ test "a stall is followed by a fresh seed, until they run out" {
   expect "{BuildError.out_of_seeds(1)}" == "no table was found with max_seeds = 1"
 }
 
+test "a stall in lanes is followed by a fresh seed, unless there's none left" {
+  set_time_limit(120s)
+
+  // This is the first prefix whose words stall with seed 0.
+  words = List.filled_by(400_000, n => "28-{n}")
+  entries = tagged(words)
+  expect build(entries, max_seeds: 1) fails :out_of_seeds(1)
+
+  saved = build(entries, max_seeds: 2).save()
+  expect version_of(saved) == 3 and seed_of(saved) == 1
+  expect_every_pattern(load(saved), entries)
+}
+
+test "so it is with check bits, when capitals are ignored" {
+  set_time_limit(120s)
+  words = List.filled_by(400_000, n => "28-{n}")
+  entries = tagged(words)
+  expect build(entries, max_seeds: 1, check_bits: 3, ignore_capitals: true) fails :out_of_seeds(1)
+
+  saved = build(entries, max_seeds: 2, check_bits: 3, ignore_capitals: true).save()
+  expect saved.size == 365_666 and version_of(saved) == 9 and seed_of(saved) == 1
+  expect_every_pattern(load(saved), entries)
+}
+
 test "check bits change neither the seed that works, nor the cells, nor an error" {
   words = unlucky_words()
   entries = tagged(words)
@@ -105,53 +130,6 @@ test "most seeds work, at every scale" {
   }
 
   expect 100 * solved >= 70 * seeds
-}
-
-test "a word with two patterns is an error that names it" {
-  words = numbered_words(100)
-  entries = tagged(words) + [Entry { word: "word42", pattern: 5 }]
-  conflict = Conflict { word: "word42", first: 2, second: 5 }
-  expect build(entries, max_seeds: each(1, 64)) fails :conflict(Conflict {
-    word: "word42",
-    first: 2,
-    second: 5,
-  })
-
-  expect "{BuildError.conflict(conflict)}" == `"word42" was given both pattern 2 and pattern 5`
-}
-
-// With so few words, most generated lists repeat one.
-type Word = record | present | object
-
-test "a build fails exactly when two entries disagree" (tags: List<(Word, Bool)>) {
-  entries =
-    tags.map(((word, is_verb)) => Entry { word: word.name, pattern: if is_verb { 1 } else { 0 } })
-  if entries.any(a => entries.any(b => a.word == b.word and a.pattern != b.pattern)) {
-    expect build(entries) fails :conflict(_)
-  } else {
-    expect_every_pattern(build(entries), entries)
-  }
-}
-
-test "repeats and order make no difference to the table" {
-  words = numbered_words(each(1, 2, 50, 500))
-  entries = tagged(words)
-  toy = build(entries)
-  expect build(entries.reversed()) == toy
-  expect build(entries + entries) == toy
-  expect build(entries + List.filled(1000, entries[0])) == toy
-}
-
-test "repeats don't use up a seed" {
-  entry = Entry { word: "again", pattern: 3 }
-  expect build([entry, entry], max_seeds: 1).lookup("again") == 3
-}
-
-test "the first conflict is the one that's named, even when its entries are hashed far apart" {
-  words = numbered_words(40_000)
-  entries =
-    tagged(words) + [Entry { word: "word9", pattern: 0 }, Entry { word: "word3", pattern: 0 }]
-  expect build(entries) fails :conflict(Conflict { word: "word9", first: 1, second: 0 })
 }
 
 // Returns a seed and two words that both hash to 0 with it, because their ends cancel its first

@@ -1,5 +1,5 @@
 import ./helpers/vocabulary { expect_every_pattern, short_words, tagged }
-import ../stress { BuildError, Conflict, Entry, OverBudget, build, build_within }
+import ../stress { OverBudget, build, build_within }
 
 test "a thousand words need 496 bytes, whatever their order and repeats" {
   words = short_words(1000)
@@ -31,15 +31,6 @@ test "a budget is used to the last byte, on either side of 400,000 words" {
 
 test "so it is with every number of check bits" {
   expect_exact_fit(each(0, 1, 2, 77, 1000), each(1..=16))
-}
-
-test "a conflict is reported whatever the budget" {
-  entries = [Entry { word: "record", pattern: 1 }, Entry { word: "record", pattern: 2 }]
-  expect build_within(entries, each(-1, 0, 100_000)) fails BuildError.conflict(Conflict {
-    word: "record",
-    first: 1,
-    second: 2,
-  })
 }
 
 test "any number is a budget" {

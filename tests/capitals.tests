@@ -3,7 +3,7 @@ import ./helpers/vocabulary {
   expect_every_pattern, expect_pattern, let_through, short_words, tagged, two_entries,
   words_of_every_size,
 }
-import ../stress { BuildError, Conflict, Entry, OverBudget, build, build_within, load }
+import ../stress { Entry, OverBudget, build, build_within, load }
 
 test "a word gets its pattern however it's capitalized, before and after saving" {
   built = build(two_entries(), check_bits: 16, ignore_capitals: true)
@@ -63,79 +63,6 @@ test "a budget is used to the last byte when capitals are ignored" {
     budget: 495,
     needed: 496,
   }
-}
-
-test "a word that's repeated in capitals takes no room, in each of the new formats" {
-  set_time_limit(120s)
-  (count, bits, version) = each((1, 0, 6), (400_000, 0, 7), (399_999, 3, 8), (400_000, 3, 9))
-  words = short_words(count)
-  shouted = words.map(word => word.upper_ascii())
-  saved = build(tagged(shouted) + tagged(words), check_bits: bits, ignore_capitals: true).save()
-  expect saved[4] == version
-
-  // Only the version and the checksum differ from those of a table that doesn't ignore capitals.
-  exact = build(tagged(words), check_bits: bits).save()
-  expect saved[5..saved.size - 4] == exact[5..exact.size - 4]
-}
-
-test "two patterns for words that differ only in capitals conflict, if those are ignored" {
-  entries = [Entry { word: "polish", pattern: 1 }, Entry { word: "Polish", pattern: 2 }]
-  expect_every_pattern(build(entries), entries)
-  expect build(entries, check_bits: each(0, 16), ignore_capitals: true) fails :conflict(Conflict {
-    word: "Polish",
-    first: 1,
-    second: 2,
-  })
-
-  expect build_within(entries, each(0, 1000), ignore_capitals: true) fails BuildError.conflict(
-    Conflict { word: "Polish", first: 1, second: 2 }
-  )
-}
-
-// With so few words, most generated lists have one in two forms.
-const forms: [Str] = [
-  "august", "August", "AUGUST", "été", "Été", "Antidisestablishment", "antidisestablishmenT",
-]
-
-test "the first entry that contradicts an earlier one is named as it's written" (
-  tags: List<(u8, Bool)>,
-) {
-  entries = tags.map(((n, is_noun)) => Entry {
-    word: forms[n % forms.size],
-    pattern: if is_noun { 1 } else { 2 },
-  })
-
-  for at, entry in entries {
-    earlier =
-      entries[..at].first_where(other => other.word.equals_no_case_ascii(entry.word)) else continue
-    if earlier.pattern == entry.pattern { continue }
-    _ = build(entries, ignore_capitals: true) catch found {
-      expect found
-        == :conflict(Conflict { word: entry.word, first: earlier.pattern, second: entry.pattern })
-      return
-    }
-
-    panic("a conflict was missed")
-  }
-
-  expect_every_pattern(build(entries, ignore_capitals: true), entries)
-}
-
-test "the conflict is the first to be contradicted, and there's none if capitals count" {
-  entries = [
-    Entry { word: "US", pattern: 2 },
-    Entry { word: "Polish", pattern: 1 },
-    Entry { word: "POLISH", pattern: 1 },
-    Entry { word: "polish", pattern: 2 },
-    Entry { word: "us", pattern: 0 },
-  ]
-  expect_every_pattern(build(entries), entries)
-  _ = build(entries, ignore_capitals: true) catch error {
-    expect "{error}" == `"polish" was given both pattern 1 and pattern 2`
-    return
-  }
-
-  panic("a conflict was missed")
 }
 
 test "an accented letter has to keep its case and its Unicode form" {

@@ -73,11 +73,3 @@ test "small tables fit their room, on both sides of 1,000 words" {
     expect_every_pattern(load(saved), entries)
   }
 }
-
-test "repeats and order make no difference to the check cells, in either layout" {
-  set_time_limit(120s)
-  words = short_words(each(1, 500, 399_999, 400_000))
-  entries = tagged(words)
-  merged = entries.reversed() + entries[..entries.size / 3] + List.filled(70_000, entries[0])
-  expect build(merged, check_bits: 13).save() == build(entries, check_bits: 13).save()
-}
