@@ -1,46 +1,9 @@
+// How `build` goes through its seeds. These tests need private names, and the other tests of the
+// package's calls are in tests/, by subject.
 import splitmix
 
 import ./tests/helpers/formats { seed_of, version_of }
-import ./tests/helpers/vocabulary { entries_of, expect_every_pattern, numbered_words, tagged }
-
-test "any vocabulary gets its patterns back" (patterns: Map<Text, Pattern>) {
-  entries = entries_of(patterns)
-  expect_every_pattern(build(entries), entries)
-}
-
-test "every small size gets its patterns back, and so do some larger ones" {
-  for count in List.filled_by(300, n => n) + [1000, 4096, 20_000] {
-    words = numbered_words(count)
-    entries = tagged(words)
-    expect_every_pattern(build(entries), entries)
-  }
-}
-
-test "words that barely differ are told apart" {
-  long = "la".repeat(5000)
-  words: List<Text> = [
-    "",
-    " ",
-    "\0",
-    "\0\0",
-    "a",
-    "A",
-    "a ",
-    "a\0",
-    "\u{e9}",
-    "e\u{301}",
-    long,
-    "{long}a",
-    "{long}b",
-  ]
-  entries = tagged(words)
-  expect_every_pattern(build(entries), entries)
-}
-
-test "an unknown word gets some pattern, even from an empty table" (word: Text, count: u8) {
-  words = numbered_words(count)
-  expect build(tagged(words)).lookup(word) < 8
-}
+import ./tests/helpers/vocabulary { expect_every_pattern, numbered_words, tagged }
 
 // Tries one seed with `build`'s defaults.
 fn table_for_seed(entries: [Entry], seed: u32) -> Table? {

@@ -1,4 +1,6 @@
-import ./helpers/vocabulary { expect_every_pattern, short_words, tagged }
+// A table built to a budget never exceeds it, and has as many check bits as fit.
+import ./helpers/formats { version_of }
+import ./helpers/vocabulary { expect_every_pattern, expect_pattern, short_words, tagged }
 import ../stress { OverBudget, build, build_within }
 
 test "a thousand words need 496 bytes, whatever their order and repeats" {
@@ -33,6 +35,22 @@ test "so it is with every number of check bits" {
   expect_exact_fit(each(0, 1, 2, 77, 1000), each(1..=16))
 }
 
+test "a budget is used to the last byte when capitals are ignored" {
+  words = short_words(1000)
+  entries = tagged(words)
+  saved = build(entries, check_bits: 5, ignore_capitals: true).save()
+  expect build_within(entries, saved.size, ignore_capitals: true).save() == saved
+
+  (budget, bits) = each((saved.size - 1, 4), (496, 0))
+  toy = build_within(entries, budget, ignore_capitals: true)
+  expect toy.ignores_capitals() and toy.check_bits() == bits
+  expect_pattern(toy, 7, ["W999"])
+  expect build_within(entries, 495, ignore_capitals: true) fails OverBudget {
+    budget: 495,
+    needed: 496,
+  }
+}
+
 test "any number is a budget" {
   expect build_within([], Int.max_value()).check_bits() == 16
   expect build_within([], 0) fails OverBudget { budget: 0, needed: 35 }
@@ -49,6 +67,6 @@ test "a budget decides the version of a table of no words that ignores capitals"
   for (budget, size, version, bits) in [(43, 35, 6, 0), (44, 44, 8, 1), (106, 105, 8, 16)] {
     toy = build_within([], budget, ignore_capitals: true)
     saved = toy.save()
-    expect saved.size == size and saved[4] == version and toy.check_bits() == bits
+    expect saved.size == size and version_of(saved) == version and toy.check_bits() == bits
   }
 }

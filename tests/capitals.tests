@@ -1,9 +1,9 @@
-// Tables that ignore capitals.
+// Which spellings of a word get its pattern, in a table that ignores capitals.
 import ./helpers/vocabulary {
   expect_every_pattern, expect_pattern, let_through, short_words, tagged, two_entries,
   words_of_every_size,
 }
-import ../stress { Entry, OverBudget, build, build_within, load }
+import ../stress { Entry, build, load }
 
 test "a word gets its pattern however it's capitalized, before and after saving" {
   built = build(two_entries(), check_bits: 16, ignore_capitals: true)
@@ -47,22 +47,6 @@ test "words of every size are known in capitals" {
   toy = build(tagged(words), check_bits: each(0..=16), ignore_capitals: true)
   shouted = words.map(word => word.upper_ascii())
   expect_every_pattern(load(toy.save()), tagged(shouted))
-}
-
-test "a budget is used to the last byte when capitals are ignored" {
-  words = short_words(1000)
-  entries = tagged(words)
-  saved = build(entries, check_bits: 5, ignore_capitals: true).save()
-  expect build_within(entries, saved.size, ignore_capitals: true).save() == saved
-
-  (budget, bits) = each((saved.size - 1, 4), (496, 0))
-  toy = build_within(entries, budget, ignore_capitals: true)
-  expect toy.ignores_capitals() and toy.check_bits() == bits
-  expect_pattern(toy, 7, ["W999"])
-  expect build_within(entries, 495, ignore_capitals: true) fails OverBudget {
-    budget: 495,
-    needed: 496,
-  }
 }
 
 test "an accented letter has to keep its case and its Unicode form" {

@@ -9,18 +9,19 @@ import ./helpers/vocabulary {
 }
 import ../stress { build, build_within, load }
 
-// What each table in tables/ holds. Its words are `words_of_every_size` and then `count` of the
+// What each table in tables/ holds. Its words are `words_of_every_size` and then `numbered` of the
 // numbered words, which were given as "Word0" and so on if it ignores capitals. The last two
 // columns are what it gave for unknown words when it was saved.
-table Stored | version: u8 | bits: Int | caseless: Bool | count: Int | passed: Int | lookups: Str {
-  v2         | 2           | 0         | false          | 584        | 20_000      | "45166527443163031104"
-  v3         | 3           | 0         | false          | 1000       | 20_000      | "70300226017703402274"
-  v4         | 4           | 11        | false          | 300        | 5           | "57551447152320276646"
-  v5         | 5           | 5         | false          | 300        | 656         | "00500630160570020702"
-  v6         | 6           | 0         | true           | 300        | 20_000      | "57551447152320276646"
-  v7         | 7           | 0         | true           | 300        | 20_000      | "50506720413575010734"
-  v8         | 8           | 5         | true           | 300        | 641         | "57551447152320276646"
-  v9         | 9           | 5         | true           | 300        | 641         | "50506720413575010734"
+table Stored | version: u8 | check_bits: Int | ignores_capitals: Bool | numbered: Size
+    | let_through: Int | lookups: Str {
+  v2 | 2 | 0  | false | 584  | 20_000 | "45166527443163031104"
+  v3 | 3 | 0  | false | 1000 | 20_000 | "70300226017703402274"
+  v4 | 4 | 11 | false | 300  | 5      | "57551447152320276646"
+  v5 | 5 | 5  | false | 300  | 656    | "00500630160570020702"
+  v6 | 6 | 0  | true  | 300  | 20_000 | "57551447152320276646"
+  v7 | 7 | 0  | true  | 300  | 20_000 | "50506720413575010734"
+  v8 | 8 | 5  | true  | 300  | 641    | "57551447152320276646"
+  v9 | 9 | 5  | true  | 300  | 641    | "50506720413575010734"
 }
 
 test "a stored table in each of formats 2 to 9 still gives its answers" {
@@ -28,17 +29,18 @@ test "a stored table in each of formats 2 to 9 still gives its answers" {
   saved = stored_table(stored.version)
   toy = load(saved)
   expect version_of(saved) == stored.version and toy.save() == saved
-  expect toy.check_bits() == stored.bits and toy.ignores_capitals() == stored.caseless
+  expect toy.check_bits() == stored.check_bits
+  expect toy.ignores_capitals() == stored.ignores_capitals
 
-  words = words_of_every_size() + numbered_words(stored.count)
+  words = words_of_every_size() + numbered_words(stored.numbered)
   expect_every_pattern(toy, tagged(words))
-  expect let_through(toy, 20_000, n => "y{n}") == stored.passed
+  expect let_through(toy, 20_000, n => "y{n}") == stored.let_through
   expect List.filled_by(20, n => "{toy.lookup("y".repeat(2 * n + 2))}").join("") == stored.lookups
 
-  if stored.caseless {
+  if stored.ignores_capitals {
     shouted = words.map(word => word.upper_ascii())
     expect_every_pattern(toy, tagged(shouted))
-    expect let_through(toy, 20_000, n => "Y{n}") == stored.passed
+    expect let_through(toy, 20_000, n => "Y{n}") == stored.let_through
   }
 }
 

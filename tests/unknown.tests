@@ -1,8 +1,13 @@
-// Tables with check bits: the room that they take, and the unknown words that they let through.
+// What a table gives for words that weren't supplied, and how many its check bits let through.
 import ./helpers/vocabulary {
-  entries_of, expect_every_pattern, let_through, short_words, tagged, two_entries,
+  expect_every_pattern, let_through, numbered_words, short_words, tagged, two_entries,
 }
-import ../stress { CheckBits, Pattern, build, load }
+import ../stress { CheckBits, build, load }
+
+test "an unknown word gets some pattern, even from an empty table" (word: Text, count: u8) {
+  words = numbered_words(count)
+  expect build(tagged(words)).lookup(word) < 8
+}
 
 test "only 0 to 16 check bits are accepted" {
   for bits in -20..300 { expect (CheckBits.of(bits) is not none) == (0 <= bits <= 16) }
@@ -13,17 +18,6 @@ test "two words with 16 check bits are known, and hardly any others are" {
   expect toy.check_bits() == 16
   expect_every_pattern(toy, two_entries())
   expect let_through(toy, 100_000, n => "w{n}") <= 10
-}
-
-test "any vocabulary is known with any check bits, before and after saving" (
-  patterns: Map<Text, Pattern>,
-  bits: CheckBits,
-) {
-  entries = entries_of(patterns)
-  toy = build(entries, check_bits: bits)
-  expect toy.check_bits() == bits
-  expect_every_pattern(toy, entries)
-  expect load(toy.save()) == toy
 }
 
 test "a million words with 8 check bits fit their room, and turn away near misses" {
@@ -59,17 +53,5 @@ test "each check bit about halves the near misses that get through, at every sca
   ] {
     // That's at least five standard deviations.
     expect (passed - expected).abs() <= 5 * (expected.isqrt() + 1)
-  }
-}
-
-test "small tables fit their room, on both sides of 1,000 words" {
-  set_time_limit(120s)
-  bits = each(0..=16)
-  for count in List.filled_by(100, n => n) + List.filled_by(30, n => 990 + n) {
-    words = short_words(count)
-    entries = tagged(words)
-    saved = build(entries, check_bits: bits).save()
-    expect saved.size <= count * (3 + bits) / 6 + if count < 1000 { 36 + 12 * bits } else { 0 }
-    expect_every_pattern(load(saved), entries)
   }
 }

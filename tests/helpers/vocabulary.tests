@@ -29,12 +29,6 @@ pub fn two_entries() -> List<Entry> {
   [Entry { word: "rabbit", pattern: 1 }, Entry { word: "banana", pattern: 4 }]
 }
 
-pub fn entries_of(patterns: Map<Text, Pattern>) -> List<Entry> {
-  var entries = List<Entry>()
-  for word, pattern in patterns { entries.push(Entry { word, pattern }) }
-  entries
-}
-
 pub fn expect_every_pattern(toy: Table, entries: [Entry]) {
   for entry in entries {
     expect toy.lookup(entry.word) == entry.pattern
