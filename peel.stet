@@ -5,7 +5,7 @@
 // every edge comes off like this, filling their cells in the reverse order satisfies them all. The
 // same order serves for the check cells.
 
-part proofs/fingerprints, proofs/knots, proofs/links, proofs/peeling
+part proofs/filling, proofs/fingerprints, proofs/knots, proofs/links, proofs/peeling
 
 import ./cells { Cell, Lane }
 import ./edges {
@@ -98,10 +98,26 @@ pub spec fn is_knot(knot: [Equation], layout: Layout) -> Bool {
     or any cell in 0..layout.graph_size() { degree(knot, layout, cell) >= 65_536 }
 }
 
+// What a cell holds until it's packed, which is a u8, or a u16 for a check cell. Stet has no trait
+// of its own for XOR.
+trait Bits: Addable { xor(self, other: Self) -> Self }
+
+u8 is Bits {
+  fn xor(self, other: u8) -> u8 { self ^ other }
+}
+
+u16 is Bits {
+  fn xor(self, other: u16) -> u16 { self ^ other }
+}
+
+spec fn xors_to<T: Bits>(values: [T], equation: Equation, layout: Layout, target: T) -> Bool {
+  (a, b, c) = places(equation, layout)
+  values.size == layout.graph_size() and values[a].xor(values[b]).xor(values[c]) == target
+}
+
 // Whether an equation's three cells XOR to its answer.
 pub spec fn satisfies(values: [u8], equation: Equation, layout: Layout) -> Bool {
-  (a, b, c) = places(equation, layout)
-  values.size == layout.graph_size() and values[a] ^ values[b] ^ values[c] == equation.wanted
+  xors_to(values, equation, layout, equation.wanted)
 }
 
 pub spec fn solves(values: [u8], equations: [Equation], layout: Layout) -> Bool {
@@ -111,9 +127,7 @@ pub spec fn solves(values: [u8], equations: [Equation], layout: Layout) -> Bool 
 
 // Whether an equation's three check cells XOR to its fingerprint.
 pub spec fn confirms(checks: [u16], equation: Equation, layout: Layout) -> Bool {
-  (a, b, c) = places(equation, layout)
-  checks.size == layout.graph_size()
-    and checks[a] ^ checks[b] ^ checks[c] == fingerprint(equation.hash)
+  xors_to(checks, equation, layout, fingerprint(equation.hash))
 }
 
 pub spec data Group { equations: List<Equation> }
@@ -247,14 +261,6 @@ pub fn Graph.peeled(take self) -> Peeled? {
   Peeled { layout, equations: proof_only(equations), sums, order }
 }
 
-// Returns a value for each cell.
-pub fn Peeled.values(self) -> List<u8> {
-  claim never panics
-  claim solves(result, @equations, @layout)
-
-  fill(@sums, @order, @equations, proof_only(@layout))
-}
-
 // Cells that have come to have one edge, which happens to each at most once.
 type Queue { slots: List<u32>, end: Size = 0 }
   claim @end < @slots.size <= 1 << 32
@@ -385,34 +391,67 @@ inline fn take_link(cell: Int, link: Link, edit sums: [Link], edit queue: Queue)
   queue.offer(cell, left)
 }
 
-simd fn fill(
-  sums: [Link],
-  order: [u32],
-  equations: ProofOnly<List<Equation>>,
-  layout: ProofOnly<Layout>,
-) -> List<u8> {
-  proved require can_peel(layout),
-    sums.size == layout.graph_size(),
-    is_peeled(equations, layout, sums, order, [])
+// Returns a value for each cell. Each edge's answer is in its link.
+pub simd fn Peeled.values(self) -> List<u8> {
   claim never panics
-  claim solves(result, equations, layout)
+  claim solves(result, @equations, @layout)
 
-  var values = List.filled(sums.size, u8(0))
-  for at, a in reverse order {
-    // An edge is satisfied once none of its cells is still to be filled.
-    invariant values.size == sums.size and every equation in equations {
-      touches_any(equation, layout, order[..at]) or satisfies(values, equation, layout)
+  proof links_have_their_answers(self)
+  @fill<Link, u8>(@sums, link => u8((link >> wanted_at) & 7), equation => equation.wanted)
+}
+
+// Returns a value for each check cell, once the fingerprints have been placed in `wanted`.
+internal simd fn Peeled.check_values(self, wanted: [u16]) -> List<u16> {
+  proved require wanted.size == @layout.graph_size()
+  proved require every equation in @equations { @is_placed(equation, wanted) }
+  claim never panics
+  claim result.size == @layout.graph_size()
+    and every equation in @equations { confirms(result, equation, @layout) }
+
+  @fill<u16, u16>(wanted, placed => placed, equation => fingerprint(equation.hash))
+}
+
+// Returns values with which each edge's three cells XOR to its target, which is `target_of` its
+// equation. Only the proof has the equations by now, so the loop finds each target in `sources`, at
+// the cell that has the edge's link.
+//
+// The cells and the check cells each get a pass of their own, in their own width, so that a table
+// with no check bits pays nothing for them.
+inline fn Peeled.fill<S: Plain, T: Bits>(
+  self,
+  sources: [S],
+  target_in: pure fn(S) -> T,
+  target_of: pure fn(Equation) -> T,
+) -> List<T> {
+  proved require sources.size == @sums.size
+  proved require every equation in @equations {
+    every cell, source in sources {
+      if @has_link(equation, cell) { target_in(source) == target_of(equation) }
+    }
+  }
+
+  claim result.size == @layout.graph_size()
+    and every equation in @equations { xors_to(result, equation, @layout, target_of(equation)) }
+
+  var values = List<T>.filled(@sums.size, 0)
+  for at, a in reverse @order {
+    // An edge has its target once none of its cells is still to be filled.
+    invariant values.size == @sums.size and every equation in @equations {
+      touches_any(equation, @layout, @order[..at])
+        or xors_to(values, equation, @layout, target_of(equation))
     }
 
     spec earlier = values
-    link = sums[a]
+    link = @sums[a]
     (a_to_b, b_to_c) = steps_of(link)
     b = a + a_to_b
-    values[a] = values[b] ^ values[b + b_to_c] ^ u8((link >> wanted_at) & 7)
-    prove every equation in equations {
-      touches_any(equation, layout, order[..at]) or satisfies(values, equation, layout)
+    target = target_in(sources[a])
+    values[a] = values[b].xor(values[b + b_to_c]).xor(target)
+    prove every equation in @equations {
+      touches_any(equation, @layout, @order[..at])
+        or xors_to(values, equation, @layout, target_of(equation))
     } by {
-      filling_a_cell(equation, layout, sums, order, at, earlier, values)
+      filling_a_cell(self, equation, target_of(equation), at, target, earlier, values)
     }
   }
 
@@ -468,32 +507,4 @@ inline fn place_fingerprint(
   wanted[a] = if sums[a] == a_link { own } else { wanted[a] }
   wanted[b] = if sums[b] == b_link { own } else { wanted[b] }
   wanted[c] = if sums[c] == c_link { own } else { wanted[c] }
-}
-
-// Returns a value for each check cell, once the fingerprints have been placed in `wanted`.
-internal simd fn Peeled.check_values(self, wanted: [u16]) -> List<u16> {
-  proved require wanted.size == @layout.graph_size()
-  proved require every equation in @equations { @is_placed(equation, wanted) }
-  claim never panics
-  claim result.size == @layout.graph_size()
-    and every equation in @equations { confirms(result, equation, @layout) }
-
-  var values = List.filled(@sums.size, u16(0))
-  for at, a in reverse @order {
-    invariant values.size == @sums.size and every equation in @equations {
-      touches_any(equation, @layout, @order[..at]) or confirms(values, equation, @layout)
-    }
-
-    spec earlier = values
-    (a_to_b, b_to_c) = steps_of(@sums[a])
-    b = a + a_to_b
-    values[a] = values[b] ^ values[b + b_to_c] ^ wanted[a]
-    prove every equation in @equations {
-      touches_any(equation, @layout, @order[..at]) or confirms(values, equation, @layout)
-    } by {
-      filling_a_check_cell(self, equation, wanted, at, earlier, values)
-    }
-  }
-
-  values
 }

@@ -73,34 +73,3 @@ proof fn placing_displaces_none(
     }
   }
 }
-
-// As in `filling_a_cell`, the last of an edge's cells to be filled is the one that has its link.
-proof fn filling_a_check_cell(
-  peeled: Peeled,
-  equation: Equation,
-  wanted: [u16],
-  at: Size,
-  values: [u16],
-  later: [u16],
-) {
-  spec (layout, sums, order) = (peeled.layout, peeled.sums, peeled.order)
-  spec a = order[at]
-  spec (b, c) = (led_to(a, sums[a]).0, led_to(a, sums[a]).1)
-
-  require values.size == sums.size, wanted.size == sums.size, peeled.is_placed(equation, wanted)
-  require at < order.size, stays_inside(a, sums), is_freed(equation, layout, sums, order)
-  require touches_any(equation, layout, order[..at + 1]) or confirms(values, equation, layout)
-  require later == values.with_item_at(a, values[b] ^ values[c] ^ wanted[a])
-
-  claim touches_any(equation, layout, order[..at]) or confirms(later, equation, layout)
-
-  if touches(equation, layout, a) and not touches_any(equation, layout, order[..at]) {
-    a_link_leads_on(equation, layout, a, sums[a])
-    checks_xor_in_any_order(later[a], later[b], later[c], wanted[a])
-  }
-}
-
-proof fn checks_xor_in_any_order(a: u16, b: u16, c: u16, wanted: u16) {
-  require a == b ^ c ^ wanted
-  claim a ^ b ^ c == wanted and b ^ c ^ a == wanted and c ^ a ^ b == wanted
-}

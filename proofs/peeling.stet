@@ -354,38 +354,3 @@ proof fn one_more_is_peeled(
     }
   }
 }
-
-spec fn touches_any(equation: Equation, layout: Layout, cells: [u32]) -> Bool {
-  any cell in cells { touches(equation, layout, cell) }
-}
-
-// The last of an edge's cells to be filled is the one that has its link.
-proof fn filling_a_cell(
-  equation: Equation,
-  layout: Layout,
-  sums: [Link],
-  order: [u32],
-  at: Size,
-  values: [u8],
-  later: [u8],
-) {
-  spec a = order[at]
-  spec (b, c) = (led_to(a, sums[a]).0, led_to(a, sums[a]).1)
-
-  require can_peel(layout), values.size == sums.size, sums.size == layout.graph_size()
-  require at < order.size, stays_inside(a, sums), is_freed(equation, layout, sums, order)
-  require touches_any(equation, layout, order[..at + 1]) or satisfies(values, equation, layout)
-  require later == values.with_item_at(a, values[b] ^ values[c] ^ u8((sums[a] >> wanted_at) & 7))
-
-  claim touches_any(equation, layout, order[..at]) or satisfies(later, equation, layout)
-
-  if touches(equation, layout, a) and not touches_any(equation, layout, order[..at]) {
-    a_link_leads_on(equation, layout, a, sums[a])
-    xor_in_any_order(later[a], later[b], later[c], equation.wanted)
-  }
-}
-
-proof fn xor_in_any_order(a: u8, b: u8, c: u8, wanted: u8) {
-  require a == b ^ c ^ wanted
-  claim a ^ b ^ c == wanted and b ^ c ^ a == wanted and c ^ a ^ b == wanted
-}
