@@ -67,7 +67,7 @@ pub fn Checks.get(self, at: Size) -> u16 {
 inline fn write_at(edit bytes: [u8], start: Int, bits: CheckBits, value: u16) {
   require 0 <= start, start / 8 + 4 <= bytes.size
   claim read_at(bytes, start, bits) == low_bits(value, bits)
-  claim agree_before(old bytes, bytes, start)
+  claim have_same_bits_before(old bytes, bytes, start)
 
   kept = u32(bytes[start / 8]) & ((u32(1) << (start % 8)) - 1)
   bytes.store_le32(start / 8, kept | (u32(low_bits(value, bits)) << (start % 8)))

@@ -107,11 +107,11 @@ pub fn repeats_in(buckets: Buckets) -> List<List<Edge>> fails Clash {
   // No lane had a clash, and two equations with one hash are in the same lane.
   prove every lane in 0..repeats.size {
     are_repeats(repeats[lane], lane, buckets.equations)
-      and agree_before(buckets, lane, buckets.range_count())
+      and has_no_clash_before(buckets, lane, buckets.range_count())
   }
 
   prove every equation in buckets.equations {
-    agree_before(buckets, lane_of(equation.hash), buckets.range_count())
+    has_no_clash_before(buckets, lane_of(equation.hash), buckets.range_count())
   }
 
   repeats
@@ -137,7 +137,7 @@ fn repeats_in_lane(buckets: Buckets, lane: Lane) -> List<Edge> fails Clash {
     are_at_odds(buckets.equations)
   } else {
     are_repeats(result, lane, buckets.equations)
-      and agree_before(buckets, lane, buckets.range_count())
+      and has_no_clash_before(buckets, lane, buckets.range_count())
   }
 
   var finder = Finder()
@@ -155,9 +155,9 @@ fn repeats_in_lane(buckets: Buckets, lane: Lane) -> List<Edge> fails Clash {
   finder.repeats
 }
 
-// What one hypergraph's cells hold, before they're packed. `checks` is empty if it has no check
-// bits.
-data Values { answers: List<u8>, checks: List<u16> }
+// What one hypergraph's cells hold, before they're packed. `check_values` is empty if it has no
+// check bits.
+data Values { answers: List<u8>, check_values: List<u16> }
 
 // Returns cells that give each edge its answer and check cells that pass it, or none if peeling
 // stalls. `repeats` has each lane's extra copies of edges.
@@ -186,10 +186,10 @@ internal fn solve(
     :sections(section_size) => {
       values = try solve_sections(buckets, repeats, section_size, bits)
       cells = Cells.of(values.answers)
-      checks = Checks.of(bits, cells.count, values.checks)
+      checks = Checks.of(bits, cells.count, values.check_values)
       prove every equation in buckets.equations { is_met(equation, layout, cells, checks) } by {
         sections_are_read_back(equation, section_size, values.answers, cells)
-        checks_are_read_back(equation, layout, values.checks, checks)
+        checks_are_read_back(equation, layout, values.check_values, checks)
       }
 
       (cells, checks)
@@ -220,7 +220,7 @@ simd fn solve_sections(
   claim never panics
   claim if result is some(values) {
     solves(values.answers, buckets.equations, :sections(size))
-      and are_checks(values.checks, buckets.equations, :sections(size), bits)
+      and are_check_values(values.check_values, buckets.equations, :sections(size), bits)
   }
 
   claim if are_all_repeats(repeats, buckets.equations) {
@@ -264,9 +264,9 @@ fn solve_lanes(
   proved require can_peel(:lanes(lanes)), repeats.size == lane_count
   proved require every lane, edges in repeats { are_spare(edges, lane, buckets.equations) }
   claim never panics
-  claim if result is some((columns, checks)) {
+  claim if result is some((columns, check_values)) {
     columns.size == lane_count
-      and are_checks(checks, buckets.equations, :lanes(lanes), bits)
+      and are_check_values(check_values, buckets.equations, :lanes(lanes), bits)
       and every lane, column in columns { solves_lane(column, lane, buckets.equations, lanes) }
   }
 
@@ -274,24 +274,24 @@ fn solve_lanes(
     (result is none) == is_tangled(buckets.equations, :lanes(lanes))
   }
 
-  var columns = List<List<u8>>(), checks = List<u16>()
+  var columns = List<List<u8>>(), check_values = List<u16>()
   solved = buckets.map_lanes(lane => solve_lane(buckets, lane, repeats[lane], lanes, bits))
   for lane, outcome in take solved {
     invariant columns.size == lane
       and every done, column in columns { solves_lane(column, done, buckets.equations, lanes) }
-    invariant are_checks_before(checks, lane, buckets.equations, lanes, bits)
+    invariant are_check_values_before(check_values, lane, buckets.equations, lanes, bits)
     invariant if are_all_repeats(repeats, buckets.equations) {
       every done in 0..lane { not is_tangled_in(buckets.equations, :lanes(lanes), done) }
     }
 
     values = try outcome
-    proof one_more_lane(checks, values.checks, lane, buckets.equations, lanes, bits)
-    checks.extend(values.checks)
+    proof one_more_lane(check_values, values.check_values, lane, buckets.equations, lanes, bits)
+    check_values.extend(values.check_values)
     columns.push(values.answers)
   }
 
   proof a_tangle_is_in_some_lane(buckets.equations, :lanes(lanes))
-  (columns, checks)
+  (columns, check_values)
 }
 
 simd fn solve_lane(
@@ -305,7 +305,7 @@ simd fn solve_lane(
   claim never panics
   claim if result is some(values) {
     solves_lane(values.answers, lane, buckets.equations, lanes)
-      and checks_lane(values.checks, lane, buckets.equations, lanes, bits)
+      and confirms_lane(values.check_values, lane, buckets.equations, lanes, bits)
   }
 
   claim if result is not none and are_repeats(repeats, lane, buckets.equations) {
@@ -342,54 +342,55 @@ inline fn values_of(
   }
 
   claim solves(result.answers, peeled.equations, peeled.layout)
-  claim result.checks.size == if bits == 0 { 0 } else { peeled.layout.graph_size() }
+  claim result.check_values.size == if bits == 0 { 0 } else { peeled.layout.graph_size() }
   claim bits == 0
-    or every equation in peeled.equations { confirms(result.checks, equation, peeled.layout) }
+    or every equation in peeled.equations { confirms(result.check_values, equation, peeled.layout) }
 
   answers = peeled.values()
-  if bits == 0 { return Values { answers, checks: [] } }
+  if bits == 0 { return Values { answers, check_values: [] } }
 
-  var wanted = List.filled(answers.size, u16(0))
+  var fingerprints = List.filled(answers.size, u16(0))
   for lane in first..end {
-    invariant wanted.size == answers.size and every equation in peeled.equations {
-      lane_of(equation.hash) >= lane or peeled.is_placed(equation, wanted)
+    invariant fingerprints.size == answers.size and every equation in peeled.equations {
+      lane_of(equation.hash) >= lane or peeled.is_placed(equation, fingerprints)
     }
 
     for range in 0..buckets.range_count() {
-      invariant wanted.size == answers.size and every equation in peeled.equations {
+      invariant fingerprints.size == answers.size and every equation in peeled.equations {
         if lane_of(equation.hash) < lane or copies_before(buckets, lane, range, equation) > 0 {
-          peeled.is_placed(equation, wanted)
+          peeled.is_placed(equation, fingerprints)
         }
       }
 
-      place_bucket(peeled, buckets.parts(lane, range), lane, edit wanted)
+      place_bucket(peeled, buckets.parts(lane, range), lane, edit fingerprints)
     }
   }
 
-  Values { answers, checks: peeled.check_values(wanted) }
+  Values { answers, check_values: peeled.check_values(fingerprints) }
 }
 
-inline fn place_bucket(peeled: Peeled, parts: [[Edge]], lane: Lane, edit wanted: [u16]) {
-  proved require wanted.size == peeled.layout.graph_size()
+inline fn place_bucket(peeled: Peeled, parts: [[Edge]], lane: Lane, edit fingerprints: [u16]) {
+  proved require fingerprints.size == peeled.layout.graph_size()
   proved require every equation: Equation {
     copies_in(joined(parts), lane, equation) == 0 or peeled.equations.count_of(equation) > 0
   }
 
   claim every equation in peeled.equations {
-    if peeled.is_placed(equation, old wanted) or copies_in(joined(parts), lane, equation) > 0 {
-      peeled.is_placed(equation, wanted)
+    if peeled.is_placed(equation, old fingerprints)
+        or copies_in(joined(parts), lane, equation) > 0 {
+      peeled.is_placed(equation, fingerprints)
     }
   }
 
   for at, part in parts {
     invariant every equation in peeled.equations {
-      if peeled.is_placed(equation, old wanted)
+      if peeled.is_placed(equation, old fingerprints)
           or copies_in(joined(parts[..at]), lane, equation) > 0 {
-        peeled.is_placed(equation, wanted)
+        peeled.is_placed(equation, fingerprints)
       }
     }
 
-    peeled.place_fingerprints(part, lane, edit wanted)
+    peeled.place_fingerprints(part, lane, edit fingerprints)
   }
 }
 

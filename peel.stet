@@ -126,8 +126,8 @@ pub spec fn solves(values: [u8], equations: [Equation], layout: Layout) -> Bool 
 }
 
 // Whether an equation's three check cells XOR to its fingerprint.
-pub spec fn confirms(checks: [u16], equation: Equation, layout: Layout) -> Bool {
-  xors_to(checks, equation, layout, fingerprint(equation.hash))
+pub spec fn confirms(check_values: [u16], equation: Equation, layout: Layout) -> Bool {
+  xors_to(check_values, equation, layout, fingerprint(equation.hash))
 }
 
 pub spec data Group { equations: List<Equation> }
@@ -400,15 +400,15 @@ pub simd fn Peeled.values(self) -> List<u8> {
   @fill<Link, u8>(@sums, link => u8((link >> wanted_at) & 7), equation => equation.wanted)
 }
 
-// Returns a value for each check cell, once the fingerprints have been placed in `wanted`.
-internal simd fn Peeled.check_values(self, wanted: [u16]) -> List<u16> {
-  proved require wanted.size == @layout.graph_size()
-  proved require every equation in @equations { @is_placed(equation, wanted) }
+// Returns a value for each check cell, once `place_fingerprints` has placed every edge's.
+internal simd fn Peeled.check_values(self, fingerprints: [u16]) -> List<u16> {
+  proved require fingerprints.size == @layout.graph_size()
+  proved require every equation in @equations { @is_placed(equation, fingerprints) }
   claim never panics
   claim result.size == @layout.graph_size()
     and every equation in @equations { confirms(result, equation, @layout) }
 
-  @fill<u16, u16>(wanted, placed => placed, equation => fingerprint(equation.hash))
+  @fill<u16, u16>(fingerprints, placed => placed, equation => fingerprint(equation.hash))
 }
 
 // Returns values with which each edge's three cells XOR to its target, which is `target_of` its
@@ -459,30 +459,35 @@ inline fn Peeled.fill<S: Plain, T: Bits>(
 }
 
 // A link has no room for a fingerprint. So this goes through some of a lane's edges again, and puts
-// each one's in `wanted`, at the cell that has its link.
-internal inline fn Peeled.place_fingerprints(self, edges: [Edge], lane: Lane, edit wanted: [u16]) {
-  proved require wanted.size == @layout.graph_size()
+// each one's in `fingerprints`, at the cell that has its link.
+internal inline fn Peeled.place_fingerprints(
+  self,
+  edges: [Edge],
+  lane: Lane,
+  edit fingerprints: [u16],
+) {
+  proved require fingerprints.size == @layout.graph_size()
   proved require every edge in edges { @equations.count_of(equation_of(edge, lane)) > 0 }
   claim never panics
   claim every equation in @equations {
-    if @is_placed(equation, old wanted) or copies_in(edges, lane, equation) > 0 {
-      @is_placed(equation, wanted)
+    if @is_placed(equation, old fingerprints) or copies_in(edges, lane, equation) > 0 {
+      @is_placed(equation, fingerprints)
     }
   }
 
   for at, edge in edges {
     invariant every equation in @equations {
-      if @is_placed(equation, old wanted) or copies_in(edges[..at], lane, equation) > 0 {
-        @is_placed(equation, wanted)
+      if @is_placed(equation, old fingerprints) or copies_in(edges[..at], lane, equation) > 0 {
+        @is_placed(equation, fingerprints)
       }
     }
 
-    spec (earlier, latest) = (wanted, equation_of(edge, lane))
-    place_fingerprint(@sums, @layout, hash_of(edge, lane), wanted_answer(edge), edit wanted)
+    spec (earlier, latest) = (fingerprints, equation_of(edge, lane))
+    place_fingerprint(@sums, @layout, hash_of(edge, lane), wanted_answer(edge), edit fingerprints)
     prove every equation in @equations {
-      if @is_placed(equation, earlier) or equation == latest { @is_placed(equation, wanted) }
+      if @is_placed(equation, earlier) or equation == latest { @is_placed(equation, fingerprints) }
     } by {
-      placing_displaces_none(self, latest, equation, earlier, wanted)
+      placing_displaces_none(self, latest, equation, earlier, fingerprints)
     }
   }
 }
@@ -491,20 +496,20 @@ inline fn place_fingerprint(
   sums: [Link],
   layout: Layout,
   hash: u64,
-  answer: Cell,
-  edit wanted: [u16],
+  wanted: Cell,
+  edit fingerprints: [u16],
 ) {
-  proved require can_peel(layout), sums.size == layout.graph_size(), wanted.size == sums.size
-  claim is_placing(Equation { hash, wanted: answer }, layout, sums, old wanted, wanted)
+  proved require can_peel(layout), sums.size == layout.graph_size(), fingerprints.size == sums.size
+  claim is_placing(Equation { hash, wanted }, layout, sums, old fingerprints, fingerprints)
 
   (a, b, c) = places_of(hash, layout)
-  (a_link, b_link, c_link) = links_of(a, b, c, answer)
-  spec equation = Equation { hash, wanted: answer }
+  (a_link, b_link, c_link) = links_of(a, b, c, wanted)
+  spec equation = Equation { hash, wanted }
   prove places(equation, layout) == (a, b, c)
 
   // Which of the three has the link is hard to predict, so they're all written.
   own = fingerprint(hash)
-  wanted[a] = if sums[a] == a_link { own } else { wanted[a] }
-  wanted[b] = if sums[b] == b_link { own } else { wanted[b] }
-  wanted[c] = if sums[c] == c_link { own } else { wanted[c] }
+  fingerprints[a] = if sums[a] == a_link { own } else { fingerprints[a] }
+  fingerprints[b] = if sums[b] == b_link { own } else { fingerprints[b] }
+  fingerprints[c] = if sums[c] == c_link { own } else { fingerprints[c] }
 }

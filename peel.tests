@@ -33,13 +33,13 @@ fn solves_like_plain_version(edges: [Edge], section_size: SectionSize) -> Bool {
   expect (solved is not none) == can_be_peeled(edges, section_size)
 
   peeled = solved else return false
-  var wanted = List.filled(3 * section_size, u16(0))
-  peeled.place_fingerprints(edges, 0, edit wanted)
-  (cells, checks) = (peeled.values(), peeled.check_values(wanted))
+  var fingerprints = List.filled(3 * section_size, u16(0))
+  peeled.place_fingerprints(edges, 0, edit fingerprints)
+  (cells, check_values) = (peeled.values(), peeled.check_values(fingerprints))
   for edge in edges {
     (a, b, c) = cells_of(edge, section_size)
     expect u64(cells[a] ^ cells[b] ^ cells[c]) == edge % 8
-    expect checks[a] ^ checks[b] ^ checks[c] == fingerprint(edge / 8 * 8)
+    expect check_values[a] ^ check_values[b] ^ check_values[c] == fingerprint(edge / 8 * 8)
   }
 
   true

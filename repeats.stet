@@ -9,12 +9,12 @@ part proofs/repeats
 
 import ./edges { Edge }
 
-// The position of one of the hash's bits in an edge.
-type Place = Int where 3 <= it <= 49
+// How far an edge is shifted right, to bring some of its hash's bits to the bottom.
+type Shift = Int where 3 <= it <= 49
 
-// Each round chooses slots by the bits that start at one of these places, and leaves about a tenth
-// of its edges. What's left in the end is sorted, so even crafted words can't make the search slow.
-const places: [Place; 3] = [3, 18, 33]
+// Each round chooses slots after one of these shifts, and leaves about a tenth of its edges. What's
+// left in the end is sorted, so even crafted words can't make the search slow.
+const shifts: [Shift; 3] = [3, 18, 33]
 
 // This many slots fit in the cache.
 const most_slots = 1 << 15
@@ -72,15 +72,15 @@ internal fn Finder.search(edit self, parts: [[Edge]]) fails Clash {
       @left.extend(part)
     }
   } else {
-    round(parts, places[0], edit @slots, edit @left, edit @repeats)
+    round(parts, shifts[0], edit @slots, edit @left, edit @repeats)
   }
 
-  for place in places[1..] {
+  for shift in shifts[1..] {
     invariant is_reduced(joined(parts), old @repeats, @left, @repeats)
 
     if @left.size < fewest_for_a_round { break }
     swap(edit @left, edit @spare)
-    round([@spare[..]], place, edit @slots, edit @left, edit @repeats)
+    round([@spare[..]], shift, edit @slots, edit @left, edit @repeats)
   }
 
   @left.sort()
@@ -120,7 +120,7 @@ inline fn add_sorted_repeats(edges: [Edge], edit repeats: List<Edge>) fails Clas
 // Settles all the edges with some of the hashes, and makes `left` the rest.
 simd fn round(
   parts: [[Edge]],
-  place: Place,
+  shift: Shift,
   edit slots: List<Edge>,
   edit left: List<Edge>,
   edit repeats: List<Edge>,
@@ -143,39 +143,39 @@ simd fn round(
   slots[0] = u64.max_value()
   left.grow_to(count, 0)
 
-  aside = set_aside(parts, place, mask, edit slots, edit left)
-  proof a_round_reduces(joined(parts), left[..aside], place, mask, slots, repeats)
-  sift(aside, place, mask, slots, edit left, edit repeats)
+  aside = set_aside(parts, shift, mask, edit slots, edit left)
+  proof a_round_reduces(joined(parts), left[..aside], shift, mask, slots, repeats)
+  sift(aside, shift, mask, slots, edit left, edit repeats)
 }
 
-inline fn slot_of(edge: Edge, place: Place, mask: Mask) -> Size { Int(edge >> place) & mask }
+inline fn slot_of(edge: Edge, shift: Shift, mask: Mask) -> Size { Int(edge >> shift) & mask }
 
 // Writes each edge to its slot. Those that are pushed out go at the start of `left`, and it returns
 // how many there are.
 inline fn set_aside(
   parts: [[Edge]],
-  place: Place,
+  shift: Shift,
   mask: Mask,
   edit slots: [Edge],
   edit left: [Edge],
 ) -> Size {
   require slots.size == mask + 1
   proved require joined(parts).size <= left.size
-  proved require every edge: Edge { not is_in_slot(edge, place, mask, slots) }
+  proved require every edge: Edge { not is_in_slot(edge, shift, mask, slots) }
   claim result <= left.size
   claim every edge: Edge {
     joined(parts).count_of(edge)
-      == left[..result].count_of(edge) + Int(is_in_slot(edge, place, mask, slots))
+      == left[..result].count_of(edge) + Int(is_in_slot(edge, shift, mask, slots))
   }
 
-  slot_bits = u64(mask) <<% place
+  slot_bits = u64(mask) <<% shift
   var aside = 0
   spec var seen = List<Edge>()
   for number, part in parts {
     invariant seen == joined(parts[..number]) and 0 <= aside <= seen.size <= left.size
     invariant every edge: Edge {
       seen.count_of(edge)
-        == left[..aside].count_of(edge) + Int(is_in_slot(edge, place, mask, slots))
+        == left[..aside].count_of(edge) + Int(is_in_slot(edge, shift, mask, slots))
     }
 
     for at, edge in part {
@@ -183,13 +183,13 @@ inline fn set_aside(
         and 0 <= aside <= seen.size <= left.size
       invariant every other: Edge {
         seen.count_of(other)
-          == left[..aside].count_of(other) + Int(is_in_slot(other, place, mask, slots))
+          == left[..aside].count_of(other) + Int(is_in_slot(other, shift, mask, slots))
       }
 
-      found = replace(edit slots[slot_of(edge, place, mask)], edge)
+      found = replace(edit slots[slot_of(edge, shift, mask)], edge)
       left[aside] = found
       prove (((found ^ edge) & slot_bits) == 0)
-        == (slot_of(found, place, mask) == slot_of(edge, place, mask)) by bits
+        == (slot_of(found, shift, mask) == slot_of(edge, shift, mask)) by bits
       aside += Int(((found ^ edge) & slot_bits) == 0)
       spec seen = seen + [edge]
     }
@@ -201,7 +201,7 @@ inline fn set_aside(
 // Moves an edge from the first `aside` of `left` to `repeats` if its twin is in its slot.
 inline fn sift(
   aside: Size,
-  place: Place,
+  shift: Shift,
   mask: Mask,
   slots: [Edge],
   edit left: List<Edge>,
@@ -210,10 +210,10 @@ inline fn sift(
   spec edges = (old left)[..aside]
 
   require slots.size == mask + 1, aside <= left.size
-  claim fails == clashes_with_slots(edges, place, mask, slots)
+  claim fails == clashes_with_slots(edges, shift, mask, slots)
   claim if succeeds {
-    left == unsettled(edges, place, mask, slots)
-      and repeats == old repeats + settled(edges, place, mask, slots)
+    left == unsettled(edges, shift, mask, slots)
+      and repeats == old repeats + settled(edges, shift, mask, slots)
   }
 
   // Each edge is written to the ends of both lists, and only the right one grows.
@@ -221,12 +221,12 @@ inline fn sift(
   repeats.grow_by(aside, 0)
   for at in 0..aside {
     invariant every later in at..aside { left[later] == edges[later] }
-    invariant left[..left_end] == unsettled(edges[..at], place, mask, slots)
-    invariant repeats[..repeats_end] == old repeats + settled(edges[..at], place, mask, slots)
-    invariant not clashes_with_slots(edges[..at], place, mask, slots)
+    invariant left[..left_end] == unsettled(edges[..at], shift, mask, slots)
+    invariant repeats[..repeats_end] == old repeats + settled(edges[..at], shift, mask, slots)
+    invariant not clashes_with_slots(edges[..at], shift, mask, slots)
 
     edge = left[at]
-    is_repeat = is_twin(edge, slots[slot_of(edge, place, mask)])
+    is_repeat = is_twin(edge, slots[slot_of(edge, shift, mask)])
     (left[left_end], repeats[repeats_end]) = (edge, edge)
     left_end += Int(not is_repeat)
     repeats_end += Int(is_repeat)

@@ -2,7 +2,7 @@
 part of checks
 
 // Whether two lists of bytes have the same bits before `end`.
-spec fn agree_before(bytes: [u8], later: [u8], end: Int) -> Bool {
+spec fn have_same_bits_before(bytes: [u8], later: [u8], end: Int) -> Bool {
   0 <= end
     and end / 8 < bytes.size
     and later.size == bytes.size
@@ -18,7 +18,7 @@ spec fn bits_before(word: u32, end: Int) -> u32 {
 
 proof fn an_earlier_cell_is_kept(bytes: [u8], later: [u8], start: Int, bits: CheckBits, end: Int) {
   require bytes.size <= Size.max_items(),
-    agree_before(bytes, later, end),
+    have_same_bits_before(bytes, later, end),
     0 <= start,
     start + bits <= end,
     end / 8 + 4 <= bytes.size

@@ -8,7 +8,7 @@ spec fn copies_before(buckets: Buckets, lane: Lane, end: Int, equation: Equation
 }
 
 // Whether each hash in a lane's first `end` buckets is only given one answer.
-spec fn agree_before(buckets: Buckets, lane: Lane, end: Int) -> Bool {
+spec fn has_no_clash_before(buckets: Buckets, lane: Lane, end: Int) -> Bool {
   every a in buckets.equations {
     every b in buckets.equations {
       if a.hash == b.hash and lane_of(a.hash) == lane and buckets.range_of(a.hash) < end {
@@ -19,7 +19,7 @@ spec fn agree_before(buckets: Buckets, lane: Lane, end: Int) -> Bool {
 }
 
 proof fn a_clash_is_a_disagreement(buckets: Buckets, lane: Lane, range: Size, edges: [Edge]) {
-  require agree_before(buckets, lane, range)
+  require has_no_clash_before(buckets, lane, range)
   require every equation: Equation {
     copies_in(edges, lane, equation)
       == copies_before(buckets, lane, range + 1, equation)
@@ -29,7 +29,7 @@ proof fn a_clash_is_a_disagreement(buckets: Buckets, lane: Lane, range: Size, ed
   claim if has_clash(edges) {
     are_at_odds(buckets.equations)
   } else {
-    agree_before(buckets, lane, range + 1)
+    has_no_clash_before(buckets, lane, range + 1)
   }
 
   prove every edge in edges { buckets.equations.has(equation_of(edge, lane)) }
@@ -75,7 +75,12 @@ proof fn lanes_are_read_back(equation: Equation, lanes: Lanes, column: [u8], cel
 }
 
 // Whether these are the values of a whole table's check cells.
-spec fn are_checks(values: [u16], equations: [Equation], layout: Layout, bits: CheckBits) -> Bool {
+spec fn are_check_values(
+  values: [u16],
+  equations: [Equation],
+  layout: Layout,
+  bits: CheckBits,
+) -> Bool {
   if bits == 0 { return values.size == 0 }
   values.size == layout.cell_count()
     and every equation in equations { is_confirmed(values, equation, layout) }
@@ -89,7 +94,7 @@ spec fn is_confirmed(values: [u16], equation: Equation, layout: Layout) -> Bool 
 }
 
 // Whether these are the values of the check cells of the first `end` lanes.
-spec fn are_checks_before(
+spec fn are_check_values_before(
   values: [u16],
   end: Int,
   equations: [Equation],
@@ -102,7 +107,7 @@ spec fn are_checks_before(
   }
 }
 
-spec fn checks_lane(
+spec fn confirms_lane(
   column: [u16],
   lane: Lane,
   equations: [Equation],
@@ -123,9 +128,9 @@ proof fn one_more_lane(
   lanes: Lanes,
   bits: CheckBits,
 ) {
-  require are_checks_before(values, lane, equations, lanes, bits),
-    checks_lane(column, lane, equations, lanes, bits)
-  claim are_checks_before(values + column, lane + 1, equations, lanes, bits)
+  require are_check_values_before(values, lane, equations, lanes, bits),
+    confirms_lane(column, lane, equations, lanes, bits)
+  claim are_check_values_before(values + column, lane + 1, equations, lanes, bits)
 }
 
 proof fn low_check_bits_xor(a: u16, b: u16, c: u16, bits: CheckBits) {

@@ -2,12 +2,12 @@
 part of peel
 
 // Whether an edge's fingerprint is in whichever of its cells has its link.
-pub spec fn Peeled.is_placed(self, equation: Equation, wanted: [u16]) -> Bool {
+pub spec fn Peeled.is_placed(self, equation: Equation, fingerprints: [u16]) -> Bool {
   opaque
 
-  wanted.size == @sums.size and every cell, sum in @sums {
+  fingerprints.size == @sums.size and every cell, sum in @sums {
     if touches(equation, @layout, cell) and sum == link_at(equation, @layout, cell) {
-      wanted[cell] == fingerprint(equation.hash)
+      fingerprints[cell] == fingerprint(equation.hash)
     }
   }
 }
@@ -32,20 +32,20 @@ proof fn a_link_has_one_edge(
   prove is_knot(pair.equations, layout)
 }
 
-// Whether `later` is `wanted` with an edge's fingerprint wherever its link is.
+// Whether `later` is `fingerprints` with an edge's fingerprint wherever its link is.
 spec fn is_placing(
   equation: Equation,
   layout: Layout,
   sums: [Link],
-  wanted: [u16],
+  fingerprints: [u16],
   later: [u16],
 ) -> Bool {
-  wanted.size == sums.size and later.size == sums.size and every cell, sum in sums {
+  fingerprints.size == sums.size and later.size == sums.size and every cell, sum in sums {
     later[cell]
       == if touches(equation, layout, cell) and sum == link_at(equation, layout, cell) {
         fingerprint(equation.hash)
       } else {
-        wanted[cell]
+        fingerprints[cell]
       }
   }
 }
@@ -54,12 +54,12 @@ proof fn placing_displaces_none(
   peeled: Peeled,
   latest: Equation,
   other: Equation,
-  wanted: [u16],
+  fingerprints: [u16],
   later: [u16],
 ) {
   require peeled.equations.count_of(latest) > 0, peeled.equations.count_of(other) > 0
-  require is_placing(latest, peeled.layout, peeled.sums, wanted, later)
-  require other == latest or peeled.is_placed(other, wanted)
+  require is_placing(latest, peeled.layout, peeled.sums, fingerprints, later)
+  require other == latest or peeled.is_placed(other, fingerprints)
   claim peeled.is_placed(other, later)
 
   layout = peeled.layout
