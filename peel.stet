@@ -396,7 +396,6 @@ pub simd fn Peeled.values(self) -> List<u8> {
   claim never panics
   claim solves(result, @equations, @layout)
 
-  proof links_have_their_answers(self)
   @fill<Link, u8>(@sums, link => u8((link >> wanted_at) & 7), equation => equation.wanted)
 }
 

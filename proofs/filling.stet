@@ -10,16 +10,6 @@ spec fn Peeled.has_link(self, equation: Equation, cell: Int) -> Bool {
   touches(equation, @layout, cell) and @sums.get(cell) == link_at(equation, @layout, cell)
 }
 
-proof fn links_have_their_answers(peeled: Peeled) {
-  claim every equation in peeled.equations {
-    every cell, link in peeled.sums {
-      if peeled.has_link(equation, cell) { (link >> wanted_at) & 7 == equation.wanted }
-    }
-  } by {
-    if peeled.has_link(equation, cell) { a_link_leads_on(equation, peeled.layout, cell, link) }
-  }
-}
-
 // The last of an edge's cells to be filled is the one that has its link. `found` is the target that
 // was found at the cell that's being filled, which may be another edge's.
 proof fn filling_a_cell<T: Bits>(
