@@ -98,26 +98,10 @@ pub spec fn is_knot(knot: [Equation], layout: Layout) -> Bool {
     or any cell in 0..layout.graph_size() { degree(knot, layout, cell) >= 65_536 }
 }
 
-// What a cell holds until it's packed, which is a u8, or a u16 for a check cell. Stet has no trait
-// of its own for XOR.
-trait Bits: Addable { xor(self, other: Self) -> Self }
-
-u8 is Bits {
-  fn xor(self, other: u8) -> u8 { self ^ other }
-}
-
-u16 is Bits {
-  fn xor(self, other: u16) -> u16 { self ^ other }
-}
-
-spec fn xors_to<T: Bits>(values: [T], equation: Equation, layout: Layout, target: T) -> Bool {
-  (a, b, c) = places(equation, layout)
-  values.size == layout.graph_size() and values[a].xor(values[b]).xor(values[c]) == target
-}
-
 // Whether an equation's three cells XOR to its answer.
 pub spec fn satisfies(values: [u8], equation: Equation, layout: Layout) -> Bool {
-  xors_to(values, equation, layout, equation.wanted)
+  (a, b, c) = places(equation, layout)
+  values.size == layout.graph_size() and values[a] ^ values[b] ^ values[c] == equation.wanted
 }
 
 pub spec fn solves(values: [u8], equations: [Equation], layout: Layout) -> Bool {
@@ -127,7 +111,9 @@ pub spec fn solves(values: [u8], equations: [Equation], layout: Layout) -> Bool 
 
 // Whether an equation's three check cells XOR to its fingerprint.
 pub spec fn confirms(check_values: [u16], equation: Equation, layout: Layout) -> Bool {
-  xors_to(check_values, equation, layout, fingerprint(equation.hash))
+  (a, b, c) = places(equation, layout)
+  check_values.size == layout.graph_size()
+    and check_values[a] ^ check_values[b] ^ check_values[c] == fingerprint(equation.hash)
 }
 
 pub spec data Group { equations: List<Equation> }
@@ -408,6 +394,18 @@ internal simd fn Peeled.check_values(self, fingerprints: [u16]) -> List<u16> {
     and every equation in @equations { confirms(result, equation, @layout) }
 
   @fill<u16, u16>(fingerprints, placed => placed, equation => fingerprint(equation.hash))
+}
+
+// What a cell holds until it's packed, which is a u8, or a u16 for a check cell. Stet has no trait
+// of its own for XOR.
+trait Bits: Addable { xor(self, other: Self) -> Self }
+
+u8 is Bits {
+  fn xor(self, other: u8) -> u8 { self ^ other }
+}
+
+u16 is Bits {
+  fn xor(self, other: u16) -> u16 { self ^ other }
 }
 
 // Returns values with which each edge's three cells XOR to its target, which is `target_of` its

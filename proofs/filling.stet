@@ -1,6 +1,12 @@
 // Why filling the cells in the reverse order gives every edge its target.
 part of peel
 
+// `satisfies` and `confirms` don't use this, so that a slip in `Bits` can't change them too.
+spec fn xors_to<T: Bits>(values: [T], equation: Equation, layout: Layout, target: T) -> Bool {
+  (a, b, c) = places(equation, layout)
+  values.size == layout.graph_size() and values[a].xor(values[b]).xor(values[c]) == target
+}
+
 spec fn touches_any(equation: Equation, layout: Layout, cells: [u32]) -> Bool {
   any cell in cells { touches(equation, layout, cell) }
 }
